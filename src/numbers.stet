@@ -1,0 +1,48 @@
+// What can be dialed, and when two numbers get in each other's way.
+
+// The keys that a caller presses. It's text, since 066 isn't 66.
+pub type Number = Text where is_dialable(it)
+
+pub fn is_dialable(keys: Str) -> Bool {
+  not keys.is_empty() and keys.bytes.all(key => key is '0'..='9' | '*' | '#')
+}
+
+pub fn is_all_digits(text: Str) -> Bool {
+  not text.is_empty() and text.bytes.all(key => key.is_digit())
+}
+
+// Handsets treat these as emergency calls, whatever a numbering plan says.
+pub const handset_emergency_codes: List<Number> = ["112", "911"]
+
+// Every number from `first` to `last` is set aside by the shared plan.
+pub data Reserved { first: Number, last: Number, purpose: Text } where is_range(first, last)
+
+// The ends of a range have the same length and the same leading * or #, and then only digits.
+pub fn is_range(first: Str, last: Str) -> Bool {
+  digits_start = first.bytes.find_where(key => key.is_digit()) else first.size
+  first.size == last.size
+    and first <= last
+    and first.bytes[..digits_start] == last.bytes[..digits_start]
+    and first.bytes[digits_start..].all(key => key.is_digit())
+    and last.bytes[digits_start..].all(key => key.is_digit())
+}
+
+// Returns true if `keys` equals a number in the range, begins one, or begins with one.
+pub fn Reserved.clashes_with(self, keys: Str) -> Bool {
+  size = min(keys.size, @first.size)
+  for at in 0..size {
+    if keys[at].is_digit() != @first[at].is_digit() { return false }
+  }
+
+  @first.bytes[..size] <= keys.bytes[..size] <= @last.bytes[..size]
+}
+
+// Returns true if `digits` clashes with the range, whatever digits are added to it.
+pub fn Reserved.covers(self, digits: Str) -> Bool {
+  @clashes_with(digits.pad_end(@first.size, '0'))
+    and @clashes_with(digits.pad_end(@first.size, '9'))
+}
+
+pub fn is_reserved(ranges: [Reserved], keys: Str) -> Bool {
+  ranges.any(range => range.clashes_with(keys))
+}
