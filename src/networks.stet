@@ -1,0 +1,70 @@
+// The villages' networks as they are today, before any number changes.
+import text_search
+import unicode
+import ./numbers { Number }
+
+// Spellings that have the same key are one village. The key also names its directory's file.
+pub data Village { name: Text, key: Text }
+
+// When lines want the same number, the kind that's listed first keeps it.
+pub type Kind = emergency | service | group | phone
+
+// A `local` number is dialed from the village of the line that refers to it.
+pub type Target = local(Number) | sim(Text) | outside(Text) | feature(Text)
+
+// A `dialed` route is what a line rings by itself. The others are its forwarding rules.
+pub type When = dialed | always | busy | no_answer | unreachable
+
+pub data Route { when: When, to: Target }
+
+// Anything that has a number in a village. `village` is a position in `Networks.villages`.
+pub data Line { village: Size, number: Number, kind: Kind, name: Text, routes: List<Route> }
+
+pub type Networks {
+  pub readonly villages: List<Village> = [],
+  pub readonly lines: List<Line> = [],
+  // Numbers that are out of service, but that people may still dial.
+  pub readonly former_numbers: List<Number> = [],
+  positions: Map<(Size, Text), Size> = Map(),
+}
+
+pub fn Networks.new() -> Networks { Networks {} }
+
+// Returns the name in lower case and without accents, with dashes between its words.
+pub fn village_key(name: Str) -> Text {
+  var spaced = ""
+  for char in text_search.fold(name).chars {
+    spaced.push_char(if unicode.is_letter(char) or char.is_digit() { char } else { ' ' })
+  }
+
+  spaced.words().list().join("-")
+}
+
+pub fn Networks.find_village(self, name: Str) -> Size? {
+  key = village_key(name)
+  @villages.find_where(village => village.key == key)
+}
+
+pub fn Networks.find_or_add_village(edit self, name: Str) -> Size {
+  if @find_village(name) is some(village) { return village }
+  @villages.push(Village { name, key: village_key(name) })
+  @villages.size - 1
+}
+
+// Returns the position of the line that answers when `number` is dialed in `village`.
+pub fn Networks.find(self, village: Size, number: Str) -> Size? {
+  try @positions.get((village, number))
+}
+
+// Returns false, and adds nothing, if the village already has that number.
+pub fn Networks.add_line(edit self, take line: Line) -> Bool {
+  if @find(line.village, line.number) is not none { return false }
+  @positions[(line.village, line.number)] = @lines.size
+  @lines.push(line)
+  true
+}
+
+pub fn Networks.add_former_number(edit self, take number: Number) { @former_numbers.push(number) }
+
+expect village_key("  Santa María  YAVICHE ") == "santa-maria-yaviche"
+expect village_key("../San Juan (2ª)") == "san-juan-2ª"
