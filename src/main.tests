@@ -1,23 +1,26 @@
 // These tests run the real main on a simulated machine.
 import server/scenarios { CommandResult, run_command, write_file }
 
-const subscribers = "village,number,name,sim\nTalea,21,Luz,1\nYaviche,21,Juan,2\n"
+const example = embed "../example/"
 
 fn with_tool(scene: fn()) {
-  scenarios.run(main, autostart: false, files: [("in/subscribers.csv", subscribers)], scene)
+  scenarios.run(main, autostart: false, () => {
+    for (name, contents) in example { write_file("in/{name}", contents) }
+    scene()
+  })
 }
 
 test "the input is read from a folder" with scenarios {
   with_tool(() => {
-    expect run_command("in") == CommandResult { stdout: "2 numbers\n" }
+    expect run_command("in") == CommandResult { stdout: "27 numbers\n" }
   })
 }
 
 test "bad input exits with 1, and input that can't be read with 2" with scenarios {
   with_tool(() => {
-    write_file("in/subscribers.csv", subscribers + "Talea,,Rosa,3\n")
+    write_file("in/subscribers.csv", "village,number,name,sim\nTalea,,Rosa,3\n")
     expect run_command("in")
-      == CommandResult { exit_code: 1, stderr: "subscribers.csv:4: the number column is empty\n" }
+      == CommandResult { exit_code: 1, stderr: "subscribers.csv:2: the number column is empty\n" }
     expect run_command("x") == CommandResult {
       exit_code: 2,
       stderr: "oneplan: \"x/subscribers.csv\": no such file or folder\n",

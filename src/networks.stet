@@ -64,6 +64,12 @@ pub fn Networks.add_line(edit self, take line: Line) -> Bool {
   true
 }
 
+pub fn Networks.add_route(edit self, at: Size, take route: Route) {
+  require at < @lines.size
+
+  @lines[at].routes.push(route)
+}
+
 pub fn Networks.add_former_number(edit self, take number: Number) { @former_numbers.push(number) }
 
 expect village_key("  Santa María  YAVICHE ") == "santa-maria-yaviche"

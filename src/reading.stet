@@ -1,12 +1,12 @@
 // Turns the input files into Networks, or says what's wrong with them.
-import ./networks { Line, Networks, Route }
-import ./numbers { Number }
+import ./networks { Kind, Line, Networks, Route, Target, When }
+import ./numbers { Number, Reserved }
 import ./sheets { BadRow, Problem, Row }
 
 // The text of each input file.
-pub data Files { subscribers: Text }
+pub data Files { subscribers: Text, groups: Text, services: Text, forwards: Text, reserved: Text }
 
-pub data Input { networks: Networks }
+pub data Input { networks: Networks, reserved: List<Reserved> }
 
 pub data InvalidInput { problems: List<Problem> }
 
@@ -15,29 +15,54 @@ data Source { file: Text, line: Size }
 
 type Reader {
   networks: Networks = Networks(),
+  reserved: List<Reserved> = [],
   // There's one for each of the networks' lines.
   sources: List<Source> = [],
   sim_lines: Map<Text, Size> = Map(),
 }
 
-const subscribers_file = "subscribers.csv"
+table Sheet   | file: Str         | columns: Str {
+  subscribers | "subscribers.csv" | "village number name sim"
+  groups      | "groups.csv"      | "village number name members"
+  services    | "services.csv"    | "village code name emergency to"
+  forwards    | "forwards.csv"    | "village from when to"
+  reserved    | "reserved.csv"    | "first last purpose"
+}
 
 // `text_of` returns what's in the file with that name.
 pub fn Files.load<E>(text_of: fn(Str) -> Text fails E) -> Files {
-  Files { subscribers: text_of(subscribers_file) }
+  Files {
+    subscribers: text_of(Sheet.subscribers.file),
+    groups: text_of(Sheet.groups.file),
+    services: text_of(Sheet.services.file),
+    forwards: text_of(Sheet.forwards.file),
+    reserved: text_of(Sheet.reserved.file),
+  }
 }
 
+// Each stage refers to what the one before it read, so it only runs if that was all accepted.
+// Otherwise one mistake would be reported many times over.
 pub fn read(files: Files) -> Input {
   var reader = Reader {}
-  problems = sheets.read_rows(
-    subscribers_file,
-    files.subscribers,
-    ["village", "number", "name", "sim"],
-    row => reader.add_subscriber(row),
+  refuse_any(Sheet.subscribers.read(files.subscribers, row => reader.add_subscriber(row)))
+  refuse_any(
+    Sheet.groups.read(files.groups, row => reader.add_group(row))
+      + Sheet.services.read(files.services, row => reader.add_service(row))
+      + Sheet.reserved.read(files.reserved, row => reader.add_range(row))
   )
-  if not problems.is_empty() { fail InvalidInput { problems } }
+  refuse_any(
+    reader.broken_lines() + Sheet.forwards.read(files.forwards, row => reader.add_forward(row))
+  )
 
-  Input { networks: reader.networks }
+  Input { networks: reader.networks, reserved: reader.reserved }
+}
+
+fn Sheet.read(self, text: Str, accept: fn(Row) fails BadRow) -> List<Problem> {
+  sheets.read_rows(@file, text, @columns.words().list(), accept)
+}
+
+fn refuse_any(take problems: List<Problem>) {
+  if not problems.is_empty() { fail InvalidInput { problems } }
 }
 
 fn Reader.add_subscriber(edit self, row: Row) {
@@ -68,10 +93,73 @@ fn Reader.add_phone(edit self, village: Size, number: Number, row: Row) {
   @sim_lines[sim] = row.line
   routes = [Route { when: :dialed, to: :sim(sim) }]
   line = Line { village, number, kind: :phone, name: row.filled_cell("name"), routes }
-  @add_line(line, Source { file: subscribers_file, line: row.line })
+  @add_line(line, Source { file: Sheet.subscribers.file, line: row.line })
+}
+
+fn Reader.add_group(edit self, row: Row) {
+  line = Line {
+    village: @village_of(row),
+    number: row.number("number"),
+    kind: :group,
+    name: row.filled_cell("name"),
+    routes: parse_routes(row.filled_cell("members")),
+  }
+
+  @add_line(line, Source { file: Sheet.groups.file, line: row.line })
+}
+
+fn Reader.add_service(edit self, row: Row) {
+  kind: Kind = match row.cell("emergency").lower_ascii() {
+    "yes" => :emergency
+    "no" => :service
+    else => fail BadRow { message: "the emergency column has to be yes or no" }
+  }
+
+  line = Line {
+    village: @village_of(row),
+    number: row.number("code"),
+    kind,
+    name: row.filled_cell("name"),
+    routes: parse_routes(row.filled_cell("to")),
+  }
+
+  @add_line(line, Source { file: Sheet.services.file, line: row.line })
+}
+
+fn Reader.add_forward(edit self, row: Row) {
+  village = @village_of(row)
+  from = row.number("from")
+  at = @find_line(village, from)
+  if @networks.lines[at].kind is not :phone | :group {
+    fail BadRow { message: "{from} is a code, and only a phone or a group can be forwarded" }
+  }
+
+  when = parse_condition(row.cell("when"))
+  if @networks.lines[at].routes.any(route => route.when == when) {
+    fail BadRow { message: "{from} already has a forward for {when.name}" }
+  }
+
+  to = parse_target(row.filled_cell("to"))
+  @check_target(village, to)
+  @networks.add_route(at, Route { when, to })
+}
+
+fn Reader.add_range(edit self, row: Row) {
+  first = row.number("first")
+  last = row.number("last")
+  if not numbers.is_range(first, last) {
+    fail BadRow { message: "{first} to {last} isn't a range, such as 900 to 999 or *20 to *29" }
+  }
+
+  @reserved.push(Reserved { first, last, purpose: row.cell("purpose") })
 }
 
 fn Reader.add_line(edit self, line: Line, take source: Source) {
+  // Unless it's marked, it could be renumbered.
+  if line.kind != :emergency and numbers.handset_emergency_codes.has(line.number) {
+    fail BadRow { message: "{line.number} has to be an emergency code, in services.csv" }
+  }
+
   if not @networks.add_line(line) {
     at = @networks.find(line.village, line.number) else panic("only a repeat is refused")
     village = @networks.villages[line.village].name
@@ -81,4 +169,56 @@ fn Reader.add_line(edit self, line: Line, take source: Source) {
   }
 
   @sources.push(source)
+}
+
+fn Reader.village_of(self, row: Row) -> Size {
+  name = row.filled_cell("village")
+  @networks.find_village(name) else fail BadRow { message: "{name} isn't in subscribers.csv" }
+}
+
+fn Reader.find_line(self, village: Size, number: Str) -> Size {
+  name = @networks.villages[village].name
+  @networks.find(village, number) else fail BadRow { message: "{name} has no {number} in service" }
+}
+
+// A reference that leads nowhere today could lead to a stranger once the networks are joined.
+fn Reader.check_target(self, village: Size, target: Target) {
+  if target is :local(number) { _ = @find_line(village, number) }
+}
+
+fn Reader.broken_lines(self) -> List<Problem> {
+  var problems = List<Problem>()
+  for at, line in @networks.lines {
+    source = @sources[at]
+    for route in line.routes {
+      @check_target(line.village, route.to) catch bad {
+        problems.push(Problem { file: source.file, line: source.line, message: bad.message })
+      }
+    }
+  }
+
+  problems
+}
+
+fn parse_condition(word: Str) -> When {
+  if When.from_name(word.lower_ascii()) is some(when) and when != :dialed { return when }
+  fail BadRow { message: "the when column has to be always, busy, no_answer or unreachable" }
+}
+
+fn parse_routes(targets: Str) -> List<Route> {
+  targets.words().list().map(word => Route { when: :dialed, to: parse_target(word) })
+}
+
+fn parse_target(word: Str) -> Target {
+  if Number.of(word) is some(number) { return :local(number) }
+  if word.strip_prefix("outside:") is some(number)
+      and numbers.is_dialable(number.trim_prefix("+")) {
+    return :outside(number)
+  }
+
+  if word.strip_prefix("feature:") is some(name) and not name.is_empty() and not name.has(' ') {
+    return :feature(name)
+  }
+
+  fail BadRow { message: "\"{word}\" isn't a local number, outside:NUMBER or feature:NAME" }
 }

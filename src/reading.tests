@@ -1,4 +1,4 @@
-const header = "village,number,name,sim,status\n"
+import ./samples
 
 fn problems_in(files: Files) -> List<Text> {
   _ = read(files) catch invalid { return invalid.problems.map(problem => "{problem}") }
@@ -9,14 +9,14 @@ test "subscribers are read as a spreadsheet saves them" {
   subscribers =
     "\u{feff}Name; Number ;Village;SIM;Notes\r\n\"Luz,\n Ana\";021 ;Tabaá;7;x\r\n;;;;\r\n"
       + "Juan;22;TABAA;8;\r\n"
-  found = read(Files { subscribers }).networks
+  found = read(Files { ..samples.files(""), subscribers }).networks
   expect found.villages.map(village => village.name) == ["Tabaá"]
   expect found.lines.map(line => "{line.number} {line.name}") == ["021 Luz, Ana", "22 Juan"]
   expect found.find(0, "22") == 1 and found.find(0, "21") is none
 }
 
 test "a former subscriber leaves only a number, which may have been reissued" {
-  found = read(Files { subscribers: header + "A,21,,,Former\nA,21,Luz,7,active\n" }).networks
+  found = read(samples.files("A,21,,,Former\nA,21,Luz,7,active\n")).networks
   expect found.former_numbers == ["21"] and found.lines.size == 1
 }
 
@@ -32,7 +32,7 @@ test "every bad subscriber is reported" {
     ..,26,Rosa,6,
     B,27
     """
-  expect problems_in(Files { subscribers: header + rows }) == [
+  expect problems_in(samples.files(rows)) == [
     "subscribers.csv:3: A already has 21, at subscribers.csv:2",
     "subscribers.csv:4: sim 1 already has a number, on line 2",
     "subscribers.csv:5: \"2-2\" can't be dialed: use 0-9, * and #",
@@ -44,5 +44,65 @@ test "every bad subscriber is reported" {
   ]
 }
 
-expect problems_in(Files { subscribers: "village,number,name\nA,21,Luz" })
+expect problems_in(Files { ..samples.files(""), subscribers: "village,number,name\nA,21,Luz" })
   == ["subscribers.csv:1: there's no column named sim"]
+
+const two_villages = "A,21,Luz,1,\nA,22,Juan,2,\nA,23,,,former\nB,24,Rosa,3,"
+
+test "groups, services and forwards become routes" {
+  input = read(
+    samples.files(
+      two_villages,
+      groups: "A,30,Clinic,21 outside:+5295 911",
+      services: "a,911,Help,Yes,22",
+      forwards: "A,30,no_answer,feature:voicemail",
+      reserved: "0,0,Outside calls",
+    )
+  )
+  expect input.networks.lines[3].routes == [
+    Route { when: :dialed, to: :local("21") },
+    Route { when: :dialed, to: :outside("+5295") },
+    Route { when: :dialed, to: :local("911") },
+    Route { when: :no_answer, to: :feature("voicemail") },
+  ]
+  expect input.networks.lines[4].kind == :emergency
+  expect input.reserved == [Reserved { first: "0", last: "0", purpose: "Outside calls" }]
+}
+
+test "every bad group, service and range is reported" {
+  files = samples.files(
+    two_villages,
+    groups: "C,30,Clinic,21\nA,21,Clinic,22\nA,31,Clinic,\nA,112,Police,21",
+    services: "A,066,Help,,21\nA,911,Help,no,21\nA,*1,Balance,no,balance\nA,*2,Town,no,outside:",
+    reserved: "90,999,Later",
+  )
+  expect problems_in(files) == [
+    "groups.csv:2: C isn't in subscribers.csv",
+    "groups.csv:3: A already has 21, at subscribers.csv:2",
+    "groups.csv:4: the members column is empty",
+    "groups.csv:5: 112 has to be an emergency code, in services.csv",
+    "services.csv:2: the emergency column has to be yes or no",
+    "services.csv:3: 911 has to be an emergency code, in services.csv",
+    "services.csv:4: \"balance\" isn't a local number, outside:NUMBER or feature:NAME",
+    "services.csv:5: \"outside:\" isn't a local number, outside:NUMBER or feature:NAME",
+    "reserved.csv:2: 90 to 999 isn't a range, such as 900 to 999 or *20 to *29",
+  ]
+}
+
+test "a reference has to lead to a number that's in service in its own village" {
+  files = samples.files(
+    two_villages,
+    groups: "A,30,Clinic,21 23",
+    services: "A,*1,Store,no,24",
+    forwards: "A,21,busy,24\nB,21,busy,24\nA,*1,busy,21\nA,21,dialed,22\nA,22,busy,21\nA,22,busy,30",
+  )
+  expect problems_in(files) == [
+    "groups.csv:2: A has no 23 in service",
+    "services.csv:2: A has no 24 in service",
+    "forwards.csv:2: A has no 24 in service",
+    "forwards.csv:3: B has no 21 in service",
+    "forwards.csv:4: *1 is a code, and only a phone or a group can be forwarded",
+    "forwards.csv:5: the when column has to be always, busy, no_answer or unreachable",
+    "forwards.csv:7: 22 already has a forward for busy",
+  ]
+}

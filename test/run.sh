@@ -1,8 +1,7 @@
 #!/bin/sh
-# Runs the built program, $PROGRAM, in an empty folder.
+# Runs the built program, $PROGRAM, on the example. It starts in an empty folder.
 set -eu
 
-mkdir in
-printf 'village,number,name,sim\nTalea,21,Luz,1\n' > in/subscribers.csv
-test "$("$PROGRAM" in)" = "1 number"
+example="$(dirname "$0")/../example"
+test "$("$PROGRAM" "$example")" = "27 numbers"
 "$PROGRAM" --help | grep -q usage
