@@ -1,0 +1,85 @@
+// Which numbers are still free to give out as replacements.
+import sorted { SortedSet }
+import ./numbers { Number, Reserved }
+
+pub type Space {
+  reserved: List<Reserved>,
+  old_numbers: SortedSet<Text>,
+  // None of these begins another.
+  taken: SortedSet<Text>,
+}
+
+pub fn Space.new(reserved: [Reserved], old_numbers: [Text], kept: [Text]) -> Space {
+  for_handsets = numbers.handset_emergency_codes.map(code => {
+    Reserved { first: code, last: code, purpose: "" }
+  })
+
+  Space {
+    reserved: for_handsets + reserved,
+    old_numbers: SortedSet.of(old_numbers),
+    taken: SortedSet.of(kept),
+  }
+}
+
+// A number that begins an old one isn't free, since whoever dialed the old one would reach it. If a
+// number is free, so is each one that begins with it.
+pub fn Space.is_free(self, keys: Str) -> Bool {
+  not begins_any(keys, @old_numbers)
+    and not begins_any(keys, @taken)
+    and not begins_with_any(keys, @taken)
+    and not numbers.is_reserved(@reserved, keys)
+}
+
+pub fn Space.occupy(edit self, keys: Str) {
+  if not @taken.add(keys) { panic("only a free number is given out") }
+}
+
+// Returns `count` free prefixes, best first, of which none begins another. The longest is as short
+// as it can be. There's room for any number of them, or else for none.
+pub fn Space.free_prefixes(self, count: Size) -> List<Text>? {
+  // Spreadsheets drop a leading 0, and people expect it to lead outside, so it's the last resort.
+  @prefixes_among(extensions("")[1..], count) else @prefixes_among(["0"], count)
+}
+
+// Searches one length at a time, until what's free can be split into enough prefixes.
+fn Space.prefixes_among(self, roots: [Text], count: Size) -> List<Text>? {
+  var candidates = copy roots, free = List<Text>(), size = 0, capacity = 0
+  while capacity < count {
+    if candidates.is_empty() and free.is_empty() { return none }
+    size += 1
+    capacity *= 10
+    for digits in replace(edit candidates, []) {
+      if @is_free(digits) {
+        free.push(digits)
+        capacity += 1
+      } else if not @is_dead_end(digits) {
+        candidates.append(extensions(digits))
+      }
+    }
+  }
+
+  while free.size < count {
+    at = free.find_last_where(prefix => prefix.size < size) else panic("the capacity was enough")
+    free.append(extensions(free.remove(at)))
+  }
+
+  free.sort_by(prefix => (prefix.size, Set.of(prefix.bytes).size, prefix[..]))
+  free.truncate(count)
+  free
+}
+
+fn Space.is_dead_end(self, digits: Str) -> Bool {
+  begins_with_any(digits, @taken) or @reserved.any(range => range.covers(digits))
+}
+
+fn extensions(digits: Str) -> List<Text> { List.filled_by(10, digit => "{digits}{digit}") }
+
+// Returns true if `keys` equals or begins one of the numbers.
+pub fn begins_any(keys: Str, among: SortedSet<Text>) -> Bool {
+  among.iter().at_least(keys).first() is some(next) and next.starts_with(keys)
+}
+
+// Looking at the closest number is enough, as long as none of them begins another.
+fn begins_with_any(keys: Str, among: SortedSet<Text>) -> Bool {
+  among.iter().at_most(keys).descending().first() is some(before) and keys.starts_with(before)
+}
