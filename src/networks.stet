@@ -20,6 +20,16 @@ pub data Route { when: When, to: Target }
 // Anything that has a number in a village. `village` is a position in `Networks.villages`.
 pub data Line { village: Size, number: Number, kind: Kind, name: Text, routes: List<Route> }
 
+// Two villages' codes can be one number in the shared plan if both are emergency codes, which go by
+// the caller's village, or if they already do the very same thing.
+pub fn Line.can_share(self, other: Line) -> Bool {
+  @number == other.number and @kind == other.kind and match @kind {
+    :emergency => true
+    :service => @routes == other.routes and @routes.all(route => route.to is not :local(_))
+    :group | :phone => false
+  }
+}
+
 pub type Networks {
   pub readonly villages: List<Village> = [],
   pub readonly lines: List<Line> = [],

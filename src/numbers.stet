@@ -11,6 +11,9 @@ pub fn is_all_digits(text: Str) -> Bool {
   not text.is_empty() and text.bytes.all(key => key.is_digit())
 }
 
+// An exchange that connects a call as soon as it sees a number can't have both of these.
+pub fn clash(a: Str, b: Str) -> Bool { a.starts_with(b) or b.starts_with(a) }
+
 // Handsets treat these as emergency calls, whatever a numbering plan says.
 pub const handset_emergency_codes: List<Number> = ["112", "911"]
 

@@ -17,3 +17,10 @@ pub fn files(
     reserved: "first,last,purpose\n{reserved}",
   }
 }
+
+// Returns the subscribers' rows for a list such as "A:21 B:21", each with its own name and sim.
+pub fn phones(list: Str) -> Text {
+  var rows = ""
+  for at, phone in list.words().list() { rows.add("{phone.replace(":", ",")},Person {at},{at},\n") }
+  rows
+}

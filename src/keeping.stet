@@ -1,0 +1,124 @@
+// Decides who keeps their number, so that as few lines as possible have to change.
+import ./networks { Kind, Networks }
+import ./numbers { Number, Reserved }
+import ./space { Space }
+
+// The lines that will have one number between them. That's a single line, unless it's a code that
+// several villages share. The village and the kind are those of the first line.
+pub data Holder { number: Number, kind: Kind, village: Size, lines: List<Size> }
+
+// `space` has room for the movers' replacements.
+pub data Decision { movers: List<Holder>, space: Space }
+
+pub type Impossible = emergency_codes_clash(shorter: Text, longer: Text) | no_room
+
+Impossible is Shown {
+  fn text(self) -> Text {
+    match self {
+      :emergency_codes_clash(shorter, longer) =>
+        "emergency code {shorter} begins emergency code {longer}, and neither may change"
+      :no_room => "the reserved ranges and emergency codes leave no room for replacement numbers"
+    }
+  }
+}
+
+// `margin` is how many more lines would have to change if this holder did.
+data Keeper { holder: Holder, margin: Int }
+
+pub fn decide(today: Networks, reserved: [Reserved]) -> Decision {
+  holders = holders_of(today)
+  emergencies = holders.filter(holder => holder.kind == :emergency)
+  emergency_codes = emergencies.map(holder => "{holder.number}").sorted()
+  for at in 1..emergency_codes.size {
+    if emergency_codes[at].starts_with(emergency_codes[at - 1]) {
+      fail Impossible.emergency_codes_clash(emergency_codes[at - 1], emergency_codes[at])
+    }
+  }
+
+  var contenders = strongest_for_each_number(holders.filter(holder => {
+    not numbers.is_reserved(reserved, holder.number)
+      and not emergency_codes.any(code => numbers.clash(code, holder.number))
+  }))
+
+  old_numbers = holders.map(holder => "{holder.number}") + today.former_numbers.map(n => "{n}")
+  loop {
+    keepers = most_that_fit(contenders)
+    kept = emergencies + keepers.map(keeper => keeper.holder)
+    kept_lines = Set.of(kept.map(holder => holder.lines[0]))
+    movers = holders.filter(holder => not kept_lines.has(holder.lines[0]))
+    left = Space(reserved, old_numbers, kept.map(holder => "{holder.number}"))
+    if movers.is_empty() or left.free_prefixes(1) is not none {
+      return Decision { movers, space: left }
+    }
+
+    // The kept numbers fill the whole plan, so one has to go, and the replacements will begin with
+    // it.
+    released = cheapest_to_release(keepers) else fail Impossible.no_room
+    contenders.retain(holder => holder.number != released)
+  }
+}
+
+fn holders_of(today: Networks) -> List<Holder> {
+  var holders = List<Holder>(), by_number = Map<Text, List<Size>>()
+  for at, line in today.lines {
+    edit rivals = by_number.get_or_insert(line.number, [])
+    if rivals.first_where(rival => today.lines[holders[rival].lines[0]].can_share(line))
+        is some(partner) {
+      holders[partner].lines.push(at)
+    } else {
+      rivals.push(holders.size)
+      holders.push(Holder {
+        number: line.number,
+        kind: line.kind,
+        village: line.village,
+        lines: [at],
+      })
+    }
+  }
+
+  holders
+}
+
+// The lower rank has the better right: more villages, then the kind, then the earlier row.
+fn Holder.rank(self) -> (Int, Int, Int) { (-@lines.size, Int(@kind), @lines[0]) }
+
+// Returns them in the order of their numbers.
+fn strongest_for_each_number(take holders: List<Holder>) -> List<Holder> {
+  holders.sort_by(holder => (holder.number[..], holder.rank()))
+  holders.dedup_by(holder => "{holder.number}")
+  holders
+}
+
+// Each number competes with the best choice among those that it begins, and wins a tie. They come
+// right after it in order, so going backward leaves them at the end of `keepers`.
+fn most_that_fit(contenders: [Holder]) -> List<Keeper> {
+  var keepers = List<Keeper>()
+  for holder in reverse contenders {
+    var first_rival = keepers.size
+    while first_rival > 0 and keepers[first_rival - 1].holder.number.starts_with(holder.number) {
+      first_rival -= 1
+    }
+
+    margin = holder.lines.size - keepers[first_rival..].sum(rival => rival.holder.lines.size)
+    if margin >= 0 {
+      keepers.truncate(first_rival)
+      keepers.push(Keeper { holder, margin })
+    }
+  }
+
+  keepers
+}
+
+// Of those that cost the same, it takes the shortest, which makes for the shortest replacements.
+fn cheapest_to_release(keepers: [Keeper]) -> Number? {
+  useful = keepers.filter(keeper => {
+    numbers.is_all_digits(keeper.holder.number)
+      and not numbers.handset_emergency_codes.any(code => keeper.holder.number.starts_with(code))
+  })
+
+  cheapest = try useful.max_by(keeper => {
+    (-keeper.margin, -keeper.holder.number.size, keeper.holder.rank())
+  })
+
+  cheapest.holder.number
+}

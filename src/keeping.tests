@@ -1,0 +1,83 @@
+import ./reading { Files }
+import ./samples { files, phones }
+
+// Returns the lines that have to change, as in "A:21 B:21".
+fn movers(given: Files) -> Text {
+  input = reading.read(given)
+  decide(input.networks, input.reserved).movers
+    .flat_map(holder => holder.lines)
+    .map(at => {
+      line = input.networks.lines[at]
+      "{input.networks.villages[line.village].name}:{line.number}"
+    })
+    .join(" ")
+}
+
+test "the earlier row keeps a number, whichever village it's in" {
+  expect movers(files(phones("A:21 B:21 B:22 A:22 A:23"))) == "B:21 A:22"
+}
+
+test "a code comes before a group, and a group before a phone" {
+  subscribers = phones("A:21 A:22 B:30 C:31")
+  expect movers(files(subscribers, groups: "B,21,G,30\nB,22,G,30", services: "C,22,S,no,31"))
+    == "A:21 A:22 B:22"
+}
+
+test "a short number gives way to two that it begins, but not to one" {
+  expect movers(files(phones("A:2 B:21 B:22"))) == "A:2"
+  expect movers(files(phones("B:21 A:2"))) == "B:21"
+}
+
+test "codes are shared only if they do the same thing" {
+  services = """
+    A,*1,Balance,no,feature:balance
+    B,*1,Credit,no,feature:balance
+    A,*2,Store,no,21
+    B,*2,Store,no,21
+    A,*3,Town,no,outside:1
+    B,*3,Town,no,outside:2
+    """
+  expect movers(files(phones("A:21 B:21"), services: services)) == "B:21 B:*2 B:*3"
+}
+
+test "everything gives way to an emergency code, and all but those to a reserved range" {
+  subscribers = phones("A:21 B:6 B:661 B:662 B:70 B:80")
+  services = "A,66,Help,yes,21\nA,88,Help,yes,21\nB,88,Help,yes,70"
+  expect movers(files(subscribers, services: services, reserved: "8,8,")) == "B:6 B:661 B:662 B:80"
+}
+
+test "emergency codes that clash are refused" {
+  expect movers(
+    files(phones("A:21 B:22"), services: "A,911,Help,yes,21\nB,91,Help,yes,22")
+  ) fails Impossible.emergency_codes_clash("91", "911")
+}
+
+test "one more number changes if there'd be no room otherwise" {
+  reserved = "0,1,\n4,9,"
+  expect movers(files(phones("A:2 A:3"), reserved: reserved)) == ""
+  expect movers(files(phones("A:2 A:3 B:2"), reserved: reserved)) == "A:3 B:2"
+  expect movers(files(phones("A:2 A:3 B:21"), reserved: reserved)) == "A:2"
+  expect movers(files(phones("A:2"), reserved: "0,9,")) fails Impossible.no_room
+}
+
+type Pick = Int where 0 <= it < 24
+
+test "no other choice would keep more numbers" (picks: [Pick; 8]) {
+  pool = ["2", "3", "22", "23", "222", "223", "232", "33"]
+  chosen = Set.of(picks).keys().map(pick => (pick / 8, pool[pick % 8]))
+  var most = 0
+  for subset in 0..(1 << chosen.size) {
+    var kept = List<Str>()
+    for at, (_, number) in chosen {
+      is_wanted = ((subset >> at) & 1) == 1
+      if is_wanted and kept.all(n => not n.starts_with(number) and not number.starts_with(n)) {
+        kept.push(number)
+      }
+    }
+
+    most = max(most, kept.size)
+  }
+
+  list = chosen.map(((village, number)) => "V{village}:{number}").join(" ")
+  expect movers(files(phones(list))).words().count() == chosen.size - most
+}
