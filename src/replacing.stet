@@ -1,0 +1,94 @@
+// Gives each line that can't keep its number one that's easy to remember.
+//
+// The best replacement is the old number behind a prefix that the whole village shares, since
+// there's then just one thing to learn. The next best differs from the old number in one digit.
+import ./keeping { Holder }
+import ./networks { Networks }
+import ./numbers { Number, Reserved }
+import ./space { Space }
+
+// A longer prefix is harder to learn than one changed digit.
+const max_easy_prefix = 2
+
+// Returns a number for each of the lines, in their order.
+pub fn propose(today: Networks, reserved: [Reserved]) -> List<Number> {
+  keeping.Decision { movers, space: left } = keeping.decide(today, reserved)
+  var free = copy left, proposal = today.lines.map(line => line.number)
+
+  // A code such as *100 wouldn't look like a code behind a prefix.
+  var waiting = List<Holder>()
+  for mover in movers {
+    if not mover.number[0].is_digit() and take_similar(edit free, mover.number) is some(similar) {
+      assign(edit proposal, mover, similar)
+    } else {
+      waiting.push(mover)
+    }
+  }
+
+  // The prefixes are set aside before any other digits are given out, so nobody is left without.
+  batches = batches_of(waiting)
+  prefixes = free.free_prefixes(batches.size) else panic("the kept numbers leave room")
+  for prefix in prefixes { free.occupy(prefix) }
+
+  for at, batch in batches {
+    prefix = prefixes[at]
+    for mover in batch {
+      similar = if prefix.size > max_easy_prefix {
+        take_similar(edit free, mover.number)
+      } else {
+        none
+      }
+
+      assign(edit proposal, mover, similar else "{prefix}{mover.number}")
+    }
+  }
+
+  proposal
+}
+
+fn assign(edit proposal: List<Number>, holder: Holder, number: Str) {
+  for at in holder.lines { proposal[at] = number }
+}
+
+// Takes a free number that differs from `number` in one digit. It tries the early digits first,
+// since people know a number by its ending.
+fn take_similar(edit free: Space, number: Str) -> Text? {
+  for at, key in number.bytes {
+    if not key.is_digit() { continue }
+    for step in 1..10 {
+      digit = (Int(key - '0') + step) % 10
+      if at == 0 and digit == 0 { continue }
+      similar = "{number[..at]}{digit}{number[at + 1..]}"
+      if free.is_free(similar) {
+        free.occupy(similar)
+        return similar
+      }
+    }
+  }
+
+  none
+}
+
+// Splits the movers into batches that can each go behind one prefix, largest first. A batch is a
+// whole village, unless it has numbers such as 21 and 2101, which would still clash there.
+fn batches_of(movers: [Holder]) -> List<List<Holder>> {
+  var batches = Map<(Size, Int), List<Holder>>()
+  for village, neighbors in movers.group_by(mover => mover.village) {
+    // A number goes one level above all those that it begins, which come right after it in order.
+    var later = List<(Text, Int)>()
+    for mover in reverse neighbors.sorted_by(neighbor => neighbor.number[..]) {
+      var level = 0
+      while later.last() is some((number, its_level)) and number.starts_with(mover.number) {
+        level = max(level, its_level + 1)
+        _ = later.pop()
+      }
+
+      later.push((mover.number, level))
+      batches.get_or_insert((village, level), []).push(mover)
+    }
+  }
+
+  batches.entry_list()
+    .sorted_by(batch => (-batch.value.size, batch.key))
+    .map(batch => batch.value.reversed())
+}

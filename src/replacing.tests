@@ -1,0 +1,40 @@
+import ./reading { Files }
+import ./samples { files, phones }
+
+fn proposed(given: Files) -> Text {
+  input = reading.read(given)
+  propose(input.networks, input.reserved).join(" ")
+}
+
+test "each village gets one prefix, and the one with the most changes chooses first" {
+  expect proposed(files(phones("A:21 A:22 B:21 B:23 C:21 C:22"))) == "21 22 421 23 321 322"
+}
+
+test "a replacement neither equals nor begins a former number" {
+  expect proposed(files(phones("A:21 B:21") + "A,321,,,former\nC,4215,,,former")) == "21 521"
+}
+
+test "a code with a star keeps its shape, and a shared code moves as one" {
+  services = "A,*10,Balance,no,feature:b\nB,*10,Balance,no,feature:b\nB,*20,Store,no,22"
+  expect proposed(files(phones("A:21 B:22"), services: services, reserved: "*1,*1,"))
+    == "21 22 *30 *30 *20"
+}
+
+test "a code with no digit to change goes behind the prefix" {
+  expect proposed(files(phones("A:21 B:22"), services: "A,#,X,no,21\nB,#,X,no,22")) == "21 22 # 3#"
+}
+
+test "numbers that clash within a village get different prefixes" {
+  expect proposed(files(phones("A:2 A:21 A:22 A:215"), reserved: "2,2,")) == "52 421 322 3215"
+}
+
+test "where prefixes would be long, one digit changes if it can" {
+  reserved = "0,1,\n22,29,\n3,9,\n200,209,\n212,219,"
+  expect proposed(files(phones("A:2101 B:2101"), reserved: reserved)) == "2101 2102"
+  expect proposed(files(phones("A:2101 B:2101"), reserved: reserved + "\n2100,2100,\n2102,2109,"))
+    == "2101 2112101"
+}
+
+test "a full plan makes room under one number" {
+  expect proposed(files(phones("A:2 A:3 B:2"), reserved: "0,1,\n4,9,")) == "2 333 302"
+}
