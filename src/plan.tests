@@ -1,0 +1,44 @@
+import ./reading
+import ./samples
+
+// The lines are A:21, B:21, B:22, B's group 30, A:911, B:911, A:*1 and B:*1.
+fn approved(proposal: Str) -> Plan {
+  input = reading.read(
+    samples.files(
+      samples.phones("A:21 B:21 B:22") + "A,456,,,former",
+      groups: "B,30,Clinic,21 22",
+      services: "A,911,Help,yes,21\nB,911,Help,yes,30\nA,*1,X,no,feature:x\nB,*1,X,no,feature:x",
+      forwards: "A,21,busy,outside:21\nB,22,busy,21",
+      reserved: "800,999,",
+    )
+  )
+  approve(
+    input.networks,
+    input.reserved,
+    proposal.words().map(word => Number.of(word) else panic("a number")),
+  )
+}
+
+test "each reference follows the line that it meant in its own village" {
+  lines = approved("21 721 22 730 911 911 *1 *1").lines
+  expect lines.map(line => line.routes.map(route => route.to)) == [
+    [:sim("0"), :outside("21")],
+    [:sim("1")],
+    [:sim("2"), :local("721")],
+    [:local("721"), :local("22")],
+    [:local("21")],
+    [:local("730")],
+    [:feature("x")],
+    [:feature("x")],
+  ]
+}
+
+test "a proposal that breaks a rule is refused" {
+  expect approved("21 21 22 30 911 911 *1 *1") fails :shared_number
+  expect approved("21 215 22 30 911 911 *1 *1") fails :number_begins_another
+  expect approved("21 721 22 30 911 511 *1 *1") fails :emergency_changed
+  expect approved("21 821 22 30 911 911 *1 *1") fails :reserved
+  expect approved("21 22 722 30 911 911 *1 *1") fails :reused
+  expect approved("21 456 22 30 911 911 *1 *1") fails :reused
+  expect approved("21 45 22 30 911 911 *1 *1") fails :reused
+}
