@@ -43,7 +43,7 @@ pub fn decide(today: Networks, reserved: [Reserved]) -> Decision {
   old_numbers = holders.map(holder => "{holder.number}") + today.former_numbers.map(n => "{n}")
   loop {
     keepers = most_that_fit(contenders)
-    kept = emergencies + keepers.map(keeper => keeper.holder)
+    kept = keepers.map(keeper => keeper.holder) + copy emergencies
     kept_lines = Set.of(kept.map(holder => holder.lines[0]))
     movers = holders.filter(holder => not kept_lines.has(holder.lines[0]))
     left = Space(reserved, old_numbers, kept.map(holder => "{holder.number}"))

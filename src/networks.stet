@@ -2,6 +2,7 @@
 import text_search
 import unicode
 import ./numbers { Number }
+import ./rules
 
 // Spellings that have the same key are one village. The key also names its directory's file.
 pub data Village { name: Text, key: Text }
@@ -23,6 +24,8 @@ pub data Line { village: Size, number: Number, kind: Kind, name: Text, routes: L
 // Two villages' codes can be one number in the shared plan if both are emergency codes, which go by
 // the caller's village, or if they already do the very same thing.
 pub fn Line.can_share(self, other: Line) -> Bool {
+  claim result == rules.are_one_code(self, other)
+
   @number == other.number and @kind == other.kind and match @kind {
     :emergency => true
     :service => @routes == other.routes and @routes.all(route => route.to is not :local(_))
@@ -37,6 +40,10 @@ pub type Networks {
   pub readonly former_numbers: List<Number> = [],
   positions: Map<(Size, Text), Size> = Map(),
 }
+  claim every at, line in @lines { @positions.get((line.village, line.number)) == at }
+  claim every key, at in @positions {
+    at < @lines.size and @lines[at].village == key.0 and @lines[at].number == key.1
+  }
 
 pub fn Networks.new() -> Networks { Networks {} }
 
@@ -63,6 +70,9 @@ pub fn Networks.find_or_add_village(edit self, name: Str) -> Size {
 
 // Returns the position of the line that answers when `number` is dialed in `village`.
 pub fn Networks.find(self, village: Size, number: Str) -> Size? {
+  claim if result is some(at) { at < @lines.size }
+  claim every at, line in @lines { rules.answers_today(line, village, number) == (result == at) }
+
   try @positions.get((village, number))
 }
 

@@ -1,6 +1,7 @@
 // The shared plan. A Plan can only come from `approve`, and all output is written from a Plan.
 import ./networks { Line, Networks, Route, Target }
 import ./numbers { Number, Reserved }
+import ./rules { are_one_code, begins }
 
 // `lines` are today's lines, in the same order, with their new numbers and references.
 pub type Plan {
@@ -8,12 +9,41 @@ pub type Plan {
   pub readonly reserved: List<Reserved>,
   pub readonly lines: List<Line>,
 }
+  claim @lines.size == @today.lines.size
+  // No number equals or begins another, though one code may have a line in each village.
+  claim every a in 0..@lines.size {
+    every b in 0..@lines.size {
+      if a != b and begins(@lines[a].number.bytes, @lines[b].number.bytes) {
+        @lines[a].number == @lines[b].number and are_one_code(@today.lines[a], @today.lines[b])
+      }
+    }
+  }
+  // Emergency codes never change.
+  claim every at, was in @today.lines {
+    if was.kind == :emergency { @lines[at].number == was.number }
+  }
+  // Every forward, group and code reaches the same phones as before.
+  claim every at in 0..@lines.size { rules.is_carried_over(@today.lines, @lines, at) }
+  // Nobody who dials an old number reaches a replacement, even partway through.
+  claim every at, now in @lines {
+    if now.number != @today.lines[at].number {
+      (every other in @today.lines { not begins(now.number.bytes, other.number.bytes) })
+        and every former in @today.former_numbers { not begins(now.number.bytes, former.bytes) }
+    }
+  }
+  // Only emergency codes are in reserved ranges.
+  claim every line in @lines {
+    line.kind == :emergency or not numbers.is_reserved(@reserved, line.number)
+  }
 
 pub type BrokenRule = shared_number | number_begins_another | emergency_changed | reserved | reused
 
 // Checks a proposal, which has a number for each line, and rewrites every reference to match it.
 pub fn approve(take today: Networks, take reserved: List<Reserved>, proposal: [Number]) -> Plan {
   require proposal.size == today.lines.size
+  claim if succeeds {
+    identical(result.today, old today) and result.reserved == old reserved
+  }
 
   if not shares_fairly(today.lines, proposal) { fail BrokenRule.shared_number }
   if not none_begins_another(proposal) { fail BrokenRule.number_begins_another }
@@ -33,9 +63,22 @@ pub fn approve(take today: Networks, take reserved: List<Reserved>, proposal: [N
 
 fn shares_fairly(lines: [Line], proposal: [Number]) -> Bool {
   require proposal.size == lines.size
+  claim if result {
+    every a in 0..lines.size {
+      every b in 0..lines.size {
+        if a != b and proposal[a] == proposal[b] { are_one_code(lines[a], lines[b]) }
+      }
+    }
+  }
 
   var first_with = Map<Text, Size>()
   for at, number in proposal {
+    invariant every _, first in first_with { first < at }
+    invariant every done in 0..at {
+      first_with.get(proposal[done]) is some(first)
+        and (first == done or are_one_code(lines[first], lines[done]))
+    }
+
     if first_with.get(number) is some(first) {
       if not lines[first].can_share(lines[at]) { return false }
     } else {
@@ -47,6 +90,14 @@ fn shares_fairly(lines: [Line], proposal: [Number]) -> Bool {
 }
 
 fn none_begins_another(proposal: [Number]) -> Bool {
+  claim if result {
+    every a in proposal {
+      every b in proposal {
+        if begins(a.bytes, b.bytes) { a == b }
+      }
+    }
+  }
+
   var all = Set<List<u8>>()
   for number in proposal { all.add(number.bytes) }
   proposal.all(number => not begins_with_any(number.bytes[..number.size - 1], all))
@@ -54,9 +105,21 @@ fn none_begins_another(proposal: [Number]) -> Bool {
 
 fn replacements_are_new(today: Networks, proposal: [Number]) -> Bool {
   require proposal.size == today.lines.size
+  claim if result {
+    every at, number in proposal {
+      if number != today.lines[at].number {
+        (every other in today.lines { not begins(number.bytes, other.number.bytes) })
+          and every former in today.former_numbers { not begins(number.bytes, former.bytes) }
+      }
+    }
+  }
 
   var replacements = Set<List<u8>>()
   for at, number in proposal {
+    invariant every done in 0..at {
+      proposal[done] == today.lines[done].number or replacements.has(proposal[done].bytes)
+    }
+
     if number != today.lines[at].number { replacements.add(number.bytes) }
   }
 
@@ -65,6 +128,8 @@ fn replacements_are_new(today: Networks, proposal: [Number]) -> Bool {
 }
 
 fn begins_with_any(keys: [u8], beginnings: Set<List<u8>>) -> Bool {
+  claim result or every start in beginnings { not begins(start, keys) }
+
   for size in 0..keys.size + 1 {
     if beginnings.has(keys[..size]) { return true }
   }
@@ -90,3 +155,10 @@ fn rewrite_target(today: Networks, proposal: [Number], village: Size, target: Ta
 }
 
 pub fn Plan.is_changed(self, at: Size) -> Bool { @lines[at].number != @today.lines[at].number }
+
+// A call can pass through the same lines as before and no others, however many forwards and groups
+// it goes by, and it ends at the same phone. So nobody's call reaches a stranger or goes missing.
+pub proof fn calls_go_the_same_way(plan: Plan, path: [rules.Hop], end: Target) {
+  claim rules.is_call_today(plan.today.lines, path, end)
+    == rules.is_call_in_plan(plan.lines, path, end)
+}

@@ -1,0 +1,95 @@
+// The rules of a shared plan, in the terms that its claims use. None of this runs.
+//
+// `before` is the villages' lines today, and `after` is the same lines under the plan.
+import ./networks { Line, Route, Target, When }
+
+pub spec fn begins(start: [u8], keys: [u8]) -> Bool {
+  start.size <= keys.size and keys[..start.size] == start
+}
+
+// A code that the exchange routes by the caller's village, or that does the same for everyone.
+pub spec fn is_common_code(line: Line) -> Bool {
+  line.kind == :emergency
+    or (line.kind == :service and every route in line.routes { route.to is not :local(_) })
+}
+
+// Whether two villages' lines are really one entry in the plan.
+pub spec fn are_one_code(a: Line, b: Line) -> Bool {
+  a.number == b.number
+    and a.kind == b.kind
+    and is_common_code(a)
+    and (a.kind == :emergency or a.routes == b.routes)
+}
+
+// Today a call stays inside its village.
+pub spec fn answers_today(line: Line, village: Int, number: Str) -> Bool {
+  line.number == number and line.village == village
+}
+
+// Under the plan it reaches any village, though a common code is taken from the caller's own.
+pub spec fn answers_in_plan(line: Line, village: Int, number: Str) -> Bool {
+  line.number == number and (line.village == village or not is_common_code(line))
+}
+
+// Whether a reference from `village` leads to just the same lines, or the same place outside them.
+pub spec fn leads_to_same(
+  before: [Line],
+  after: [Line],
+  village: Int,
+  was: Target,
+  now: Target,
+) -> Bool {
+  if was is :local(old_number) {
+    now is :local(new_number) and before.size == after.size and every at in 0..before.size {
+      answers_today(before[at], village, old_number)
+        == answers_in_plan(after[at], village, new_number)
+    }
+  } else {
+    now == was
+  }
+}
+
+// Whether line `at` is the same line, with the same routes in the same order.
+pub spec fn is_carried_over(before: [Line], after: [Line], at: Int) -> Bool {
+  if not 0 <= at < before.size == after.size { return false }
+  was = before[at]
+  now = after[at]
+  now.village == was.village
+    and now.kind == was.kind
+    and now.name == was.name
+    and now.routes.size == was.routes.size
+    and every step in 0..was.routes.size {
+      now.routes[step].when == was.routes[step].when
+        and leads_to_same(before, after, was.village, was.routes[step].to, now.routes[step].to)
+    }
+}
+
+// One step of a call: it has come to a line, and takes that line's route at `step` for a reason.
+pub spec data Hop { line: Int, step: Int, when: When }
+
+spec fn target_of(lines: [Line], hop: Hop) -> Target? {
+  if not 0 <= hop.line < lines.size { return none }
+  route = try lines[hop.line].routes.get(hop.step)
+  if route.when == hop.when { route.to } else { none }
+}
+
+// Whether a call can take these hops today, and then leave the lines for `end`, such as a sim.
+pub spec fn is_call_today(lines: [Line], path: [Hop], end: Target) -> Bool {
+  hop = path.first() else return false
+  to = target_of(lines, hop) else return false
+  :local(number) = to else return path.size == 1 and to == end
+  next = path.get(1) else return false
+  0 <= next.line < lines.size
+    and answers_today(lines[next.line], lines[hop.line].village, number)
+    and is_call_today(lines, path[1..], end)
+}
+
+pub spec fn is_call_in_plan(lines: [Line], path: [Hop], end: Target) -> Bool {
+  hop = path.first() else return false
+  to = target_of(lines, hop) else return false
+  :local(number) = to else return path.size == 1 and to == end
+  next = path.get(1) else return false
+  0 <= next.line < lines.size
+    and answers_in_plan(lines[next.line], lines[hop.line].village, number)
+    and is_call_in_plan(lines, path[1..], end)
+}
