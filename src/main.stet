@@ -1,28 +1,50 @@
-// oneplan INPUT
+// oneplan INPUT OUTPUT
 //
 // This is the only module that touches files or the terminal.
 import cli
+import error
+import file_trees
 import io
 import printf
+import system
+import ./keeping
+import ./merging { Document }
 import ./reading
 
 // Moves several villages' phone networks into one numbering plan.
 data Options {
-  input: cli.File,  // the folder with the CSV files
+  // a folder with subscribers.csv, groups.csv, services.csv, forwards.csv and reserved.csv
+  input: cli.File,
+  // a new folder, for the exchange's import, the directories and the list of shortcuts
+  output: cli.File,
 }
 
-Options is cli.Cli { input as "INPUT" }
+Options is cli.Cli { input as "INPUT", output as "OUTPUT" }
 
 const refused: u8 = 1
 const cannot_read: u8 = 2
+const cannot_write: u8 = 3
 
 // A message may quote the input, so it's kept to one harmless line.
 fn print_error(message: Str) { io.print_error(printf.replace_control_chars(message)) }
 
+// The folder appears whole or not at all, so the directories always match the import.
+fn save(folder: Path, documents: [Document]) {
+  options = system.TreeOptions {
+    max_total_bytes: Size.largest(),
+    mode: 0o666,
+    allow_empty_target: true,
+  }
+
+  file_trees.save_tree_with(folder, options, (edit tree) => {
+    for document in documents { tree.add_file(document.name, add => add(document.text)) }
+  })
+}
+
 fn run(options: Options) {
   folder = options.input.path()
-  input = reading.read(reading.Files.load(name => io.read_text("{folder}/{name}")))
-  Console.print(input.networks.lines.size.with_noun("number", "numbers"))
+  merged = merging.make_plan(reading.Files.load(name => io.read_text("{folder}/{name}")))
+  save(options.output.path(), merging.documents(merged))
 }
 
 fn main() -> u8 {
@@ -34,6 +56,12 @@ fn main() -> u8 {
         for problem in invalid.problems { print_error("{problem}") }
         return refused
       }
+      keeping.Impossible(reason) => {
+        print_error("oneplan: {reason}")
+        return refused
+      }
+      error.Error(e) =>
+        return io.report(cannot_write, "oneplan: can't write the plan: {e.detail()}")
     }
   }
 

@@ -1,5 +1,7 @@
-// These tests run the real main on a simulated machine.
-import server/scenarios { CommandResult, run_command, write_file }
+// These tests run the real main on a simulated machine, with the example in the folder in/.
+import server/scenarios {
+  CommandResult, check_all_or_nothing, check_concurrent, read_file, run_command, write_file,
+}
 
 const example = embed "../example/"
 
@@ -10,20 +12,58 @@ fn with_tool(scene: fn()) {
   })
 }
 
-test "the input is read from a folder" with scenarios {
+test "the example is merged" with scenarios {
   with_tool(() => {
-    expect run_command("in") == CommandResult { stdout: "27 numbers\n" }
+    expect run_command("in out").exit_code == 0
+    expect scenarios.holds(
+      read_file("out/exchange.csv"),
+      "\n911,Yaviche,emergency,Emergencias,911,dialed,4200\n",
+    )
   })
 }
 
-test "bad input exits with 1, and input that can't be read with 2" with scenarios {
+test "input that's refused exits with 1, and nothing is written" with scenarios {
   with_tool(() => {
+    write_file("in/reserved.csv", "first,last,purpose\n0,9,Everything\n")
+    expect run_command("in out") == CommandResult {
+      exit_code: 1,
+      stderr: "oneplan: the reserved ranges and emergency codes leave no room for replacement numbers\n",
+    }
+
     write_file("in/subscribers.csv", "village,number,name,sim\nTalea,,Rosa,3\n")
-    expect run_command("in")
+    expect run_command("in out")
       == CommandResult { exit_code: 1, stderr: "subscribers.csv:2: the number column is empty\n" }
-    expect run_command("x") == CommandResult {
+    expect read_file("out/exchange.csv") is none
+  })
+}
+
+test "a missing file exits with 2, so that its rules aren't quietly dropped" with scenarios {
+  with_tool(() => {
+    scenarios.remove_file("in/forwards.csv")
+    expect run_command("in out") == CommandResult {
       exit_code: 2,
-      stderr: "oneplan: \"x/subscribers.csv\": no such file or folder\n",
+      stderr: "oneplan: \"in/forwards.csv\": no such file or folder\n",
     }
   })
+}
+
+test "a folder that has files in it is never replaced" with scenarios {
+  with_tool(() => {
+    write_file("out/exchange.csv", "earlier")
+    expect run_command("in out") == CommandResult {
+      exit_code: 3,
+      stderr: "oneplan: can't write the plan: \"out\": it already exists\n",
+    }
+
+    expect read_file("out/exchange.csv") == "earlier"
+    expect run_command("in in").exit_code == 3
+  })
+}
+
+test "whatever fails, there's a whole plan or none" with scenarios {
+  with_tool(() => check_all_or_nothing("in out"))
+}
+
+test "two runs at once act as if one ran after the other" with scenarios {
+  with_tool(() => check_concurrent("in out", "in out"))
 }

@@ -3,5 +3,6 @@
 set -eu
 
 example="$(dirname "$0")/../example"
-test "$("$PROGRAM" "$example")" = "27 numbers"
+"$PROGRAM" "$example" plan
+grep -qx '911,Yaviche,emergency,Emergencias,911,dialed,4200' plan/exchange.csv
 "$PROGRAM" --help | grep -q usage

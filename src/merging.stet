@@ -1,0 +1,19 @@
+// The whole job, from the input's text to the output's.
+import ./exchange
+import ./plan { Plan }
+import ./reading { Files }
+import ./replacing
+
+pub data Document { name: Text, text: Text }
+
+pub fn make_plan(files: Files) -> Plan {
+  input = reading.read(files)
+  proposal = replacing.propose(input.networks, input.reserved)
+  plan.approve(input.networks, input.reserved, proposal) catch broken {
+    panic("the proposed numbers break a rule: {broken.name}")
+  }
+}
+
+pub fn documents(merged: Plan) -> List<Document> {
+  [Document { name: "exchange.csv", text: exchange.import_table(merged) }]
+}
