@@ -6,8 +6,7 @@ import ./plan { Plan }
 pub fn import_table(plan: Plan) -> Text {
   var table = csv.Writer.for_programs(',', line_ending: :lf), written = Set<Text>()
   table.write_row(["number", "village", "kind", "name", "old_number", "when", "to"])
-  in_order = List.filled_by(plan.lines.size, at => at).sorted_by(at => plan.lines[at].number[..])
-  for at in in_order {
+  for at in plan.positions().sorted_by(at => plan.lines[at].number[..]) {
     line = plan.lines[at]
 
     // A shared service code does the same for everyone, so once is enough.

@@ -1,4 +1,4 @@
-// oneplan INPUT OUTPUT
+// oneplan INPUT OUTPUT [--language es|en]
 //
 // This is the only module that touches files or the terminal.
 import cli
@@ -10,6 +10,7 @@ import system
 import ./keeping
 import ./merging { Document }
 import ./reading
+import ./wording { Language }
 
 // Moves several villages' phone networks into one numbering plan.
 data Options {
@@ -17,9 +18,13 @@ data Options {
   input: cli.File,
   // a new folder, for the exchange's import, the directories and the list of shortcuts
   output: cli.File,
+  // the language of the pages that villagers read
+  language: Language = :es,
 }
 
-Options is cli.Cli { input as "INPUT", output as "OUTPUT" }
+Options is cli.Cli {
+  input as "INPUT", output as "OUTPUT", language as "--language"
+}
 
 const refused: u8 = 1
 const cannot_read: u8 = 2
@@ -44,7 +49,7 @@ fn save(folder: Path, documents: [Document]) {
 fn run(options: Options) {
   folder = options.input.path()
   merged = merging.make_plan(reading.Files.load(name => io.read_text("{folder}/{name}")))
-  save(options.output.path(), merging.documents(merged))
+  save(options.output.path(), merging.documents(merged, options.language))
 }
 
 fn main() -> u8 {

@@ -22,6 +22,14 @@ test "the example is merged" with scenarios {
   })
 }
 
+test "the pages are in Spanish, unless English is asked for" with scenarios {
+  with_tool(() => {
+    expect run_command("in es").exit_code == 0 and run_command("in en --language en").exit_code == 0
+    expect scenarios.holds(read_file("es/shortcuts.txt"), "Llama a Clínica (Talea)")
+    expect scenarios.holds(read_file("en/shortcuts.txt"), "Calls Clínica (Talea)")
+  })
+}
+
 test "input that's refused exits with 1, and nothing is written" with scenarios {
   with_tool(() => {
     write_file("in/reserved.csv", "first,last,purpose\n0,9,Everything\n")

@@ -3,6 +3,8 @@ import ./exchange
 import ./plan { Plan }
 import ./reading { Files }
 import ./replacing
+import ./shortcuts
+import ./wording { Language }
 
 pub data Document { name: Text, text: Text }
 
@@ -14,6 +16,9 @@ pub fn make_plan(files: Files) -> Plan {
   }
 }
 
-pub fn documents(merged: Plan) -> List<Document> {
-  [Document { name: "exchange.csv", text: exchange.import_table(merged) }]
+pub fn documents(merged: Plan, language: Language) -> List<Document> {
+  [
+    Document { name: "exchange.csv", text: exchange.import_table(merged) },
+    Document { name: "shortcuts.txt", text: shortcuts.page(merged, language) },
+  ]
 }

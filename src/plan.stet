@@ -154,6 +154,15 @@ fn rewrite_target(today: Networks, proposal: [Number], village: Size, target: Ta
   :local(proposal[at])
 }
 
+pub fn Plan.positions(self) -> List<Size> { List.filled_by(@lines.size, at => at) }
+
+// Returns the positions of each village's lines, in the order of the villages.
+pub fn Plan.by_village(self) -> List<List<Size>> {
+  var positions = List.filled(@today.villages.size, List<Size>())
+  for at, line in @lines { positions[line.village].push(at) }
+  positions
+}
+
 pub fn Plan.is_changed(self, at: Size) -> Bool { @lines[at].number != @today.lines[at].number }
 
 // A call can pass through the same lines as before and no others, however many forwards and groups
