@@ -27,6 +27,8 @@ test "the pages are in Spanish, unless English is asked for" with scenarios {
     expect run_command("in es").exit_code == 0 and run_command("in en --language en").exit_code == 0
     expect scenarios.holds(read_file("es/shortcuts.txt"), "Llama a Clínica (Talea)")
     expect scenarios.holds(read_file("en/shortcuts.txt"), "Calls Clínica (Talea)")
+    expect scenarios.holds(read_file("es/directory-tabaa.txt"), "52150  (antes 2150)")
+    expect scenarios.holds(read_file("en/directory-tabaa.txt"), "52150  (was 2150)")
   })
 }
 

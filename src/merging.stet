@@ -1,4 +1,5 @@
 // The whole job, from the input's text to the output's.
+import ./directories
 import ./exchange
 import ./plan { Plan }
 import ./reading { Files }
@@ -17,8 +18,15 @@ pub fn make_plan(files: Files) -> Plan {
 }
 
 pub fn documents(merged: Plan, language: Language) -> List<Document> {
-  [
+  var all: List<Document> = [
     Document { name: "exchange.csv", text: exchange.import_table(merged) },
     Document { name: "shortcuts.txt", text: shortcuts.page(merged, language) },
   ]
+  for at, lines in merged.by_village() {
+    village = merged.today.villages[at]
+    text = directories.page(merged, village.name, lines, language)
+    all.push(Document { name: "directory-{village.key}.txt", text })
+  }
+
+  all
 }
