@@ -10,6 +10,7 @@ import system
 import ./keeping
 import ./merging { Document }
 import ./reading
+import ./summary
 import ./wording { Language }
 
 // Moves several villages' phone networks into one numbering plan.
@@ -50,6 +51,8 @@ fn run(options: Options) {
   folder = options.input.path()
   merged = merging.make_plan(reading.Files.load(name => io.read_text("{folder}/{name}")))
   save(options.output.path(), merging.documents(merged, options.language))
+  for warning in summary.warnings(merged) { print_error("oneplan: warning: {warning}") }
+  Console.print(summary.counts(merged).trim_end())
 }
 
 fn main() -> u8 {

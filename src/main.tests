@@ -14,11 +14,28 @@ fn with_tool(scene: fn()) {
 
 test "the example is merged" with scenarios {
   with_tool(() => {
-    expect run_command("in out").exit_code == 0
+    expect run_command("in out") == CommandResult {
+      stdout: """
+        Village  Kept  Changed
+        Talea      10        0
+        Yaviche     4        5
+        Tabaá       4        4
+
+        """,
+      stderr: "oneplan: warning: emergency code 066 won't connect from Yaviche, Tabaá\n",
+    }
+
     expect scenarios.holds(
       read_file("out/exchange.csv"),
       "\n911,Yaviche,emergency,Emergencias,911,dialed,4200\n",
     )
+  })
+}
+
+test "a plan with no emergency code gets a warning" with scenarios {
+  with_tool(() => {
+    write_file("in/services.csv", "village,code,name,emergency,to\n")
+    expect run_command("in out").stderr == "oneplan: warning: no village has an emergency code\n"
   })
 }
 

@@ -1,0 +1,34 @@
+// What the person who runs the command is told about the plan.
+import unicode
+import ./plan { Plan }
+
+pub fn counts(merged: Plan) -> Text {
+  var rows: List<List<Text>> = [["Village", "Kept", "Changed"]]
+  for village, lines in merged.by_village() {
+    changed = lines.count(at => merged.is_changed(at))
+    rows.push([merged.today.villages[village].name, "{lines.size - changed}", "{changed}"])
+  }
+
+  unicode.format_table(rows, [:left, :right, :right])
+}
+
+// The plan doesn't guess where a village's emergency calls should go, so somebody has to decide.
+pub fn warnings(merged: Plan) -> List<Text> {
+  emergencies = merged.lines.filter(line => line.kind == :emergency)
+  if emergencies.is_empty() { return ["no village has an emergency code"] }
+
+  var found = List<Text>()
+  for code, lines in emergencies.group_by(line => "{line.number}") {
+    served = Set.of(lines.map(line => line.village))
+    var others = List<Text>()
+    for at, village in merged.today.villages {
+      if not served.has(at) { others.push(village.name) }
+    }
+
+    if not others.is_empty() {
+      found.push("emergency code {code} won't connect from {others.join(", ")}")
+    }
+  }
+
+  found
+}
