@@ -1,0 +1,166 @@
+// These tests hold the written files against the spec's words, on small and crowded networks. They
+// use none of the program's own rules.
+import csv
+import ./samples
+
+const pool = ["2", "3", "21", "22", "32", "210", "221", "321", "421", "66", "661", "*1", "*12", "#"]
+const ranges = ["0,0,", "4,9,", "30,35,", "220,229,", "*2,*9,", "1,1,"]
+
+type Village = a | b | c
+type Pick = Int where 0 <= it < 14
+
+type Step =
+  | phone(Village, Pick)
+  | former(Village, Pick)
+  | group(Village, Pick, u8, u8)
+  | short_code(Village, Pick, u8)
+  | feature(Village, Pick, Bool)
+  | emergency(Village, Bool, u8)
+  | forward(Village, u8, Bool, u8)
+  | reserve(u8)
+
+// A route, as a row of the input or of the import gives it.
+data Row { village: Text, number: Text, kind: Text, when: Text, to: Text }
+
+data World { files: Files, rows: List<Row> = [], former: List<Text> = [] }
+
+fn World.numbers_in(self, village: Village) -> List<Text> {
+  Set.of(@rows.filter(row => row.village == village.name).map(row => row.number)).keys()
+}
+
+fn World.choose(self, village: Village, choice: u8) -> Text {
+  all = @numbers_in(village)
+  all[Int(choice) % all.size]
+}
+
+// Adds nothing if the village already has the number.
+fn World.add(edit self, village: Village, number: Str, kind: Str, targets: List<Text>) {
+  if @numbers_in(village).has(number) { return }
+  start = "{village.name},{number},Name"
+  match kind {
+    "phone" => @files.subscribers.add("{start},{targets[0].trim_prefix("sim:")},\n")
+    "group" => @files.groups.add("{start},{targets.join(" ")}\n")
+    "service" => @files.services.add("{start},no,{targets[0]}\n")
+    else => @files.services.add("{start},yes,{targets[0]}\n")
+  }
+
+  for to in targets {
+    @rows.push(Row { village: village.name, number, kind, when: "dialed", to })
+  }
+}
+
+fn World.add_forward(edit self, village: Village, from: Str, when: Str, to: Str) {
+  routes = @rows.filter(row => row.village == village.name and row.number == from)
+  kind = routes[0].kind
+  if kind is not "phone" | "group" or routes.any(row => row.when == when) { return }
+  @files.forwards.add("{village.name},{from},{when},{to}\n")
+  @rows.push(Row { village: village.name, number: from, kind, when, to })
+}
+
+fn build(steps: [Step]) -> World {
+  var world = World { files: samples.files("") }
+  for village in Village.all { world.add(village, "21", "phone", ["sim:{Int(village)}"]) }
+  for step in steps {
+    match step {
+      :phone(v, n) => world.add(v, pool[n], "phone", ["sim:{world.rows.size}"])
+      :former(v, n) => {
+        world.files.subscribers.add("{v.name},{pool[n]},,,former\n")
+        world.former.push(pool[n])
+      }
+      :group(v, n, x, y) => world.add(v, pool[n], "group", [world.choose(v, x), world.choose(v, y)])
+      :short_code(v, n, to) => world.add(v, pool[n], "service", [world.choose(v, to)])
+      :feature(v, n, which) => world.add(v, pool[n], "service", ["feature:{which}"])
+      :emergency(v, is_national, to) =>
+        world.add(v, if is_national { "911" } else { "66" }, "emergency", [world.choose(v, to)])
+      :forward(v, from, is_busy, to) => {
+        when = if is_busy { "busy" } else { "always" }
+        world.add_forward(v, world.choose(v, from), when, world.choose(v, to))
+      }
+      :reserve(range) => world.files.reserved.add("{ranges[Int(range) % ranges.size]}\n")
+    }
+  }
+
+  world
+}
+
+// Returns where a call can end, and by which conditions, within a few hops. With `is_joined`, only
+// an emergency code depends on the caller's village.
+fn endings(rows: [Row], is_joined: Bool, village: Str, number: Str, hops: Int = 4) -> List<Text> {
+  if number.has(':') { return [number] }
+  if hops == 0 { return ["..."] }
+  rows
+    .filter(row => {
+      row.number == number and (row.village == village or (is_joined and row.kind != "emergency"))
+    })
+    .flat_map(row => {
+      endings(rows, is_joined, row.village, row.to, hops - 1).map(end => "{row.when} {end}")
+    })
+}
+
+// Returns each village's old and new numbers, by reading the list of shortcuts.
+fn listed_changes(page: Str) -> Map<(Text, Text), Text> {
+  var changes = Map<(Text, Text), Text>(), village = ""
+  for line in page.lines() {
+    match line.words().list() {
+      [name] if Village.from_name(name) is not none => village = name
+      [was, now, "Name", ..] if was != "Before" => changes[(village, was)] = now
+      else => {}
+    }
+  }
+
+  changes
+}
+
+test "the written files keep the spec's rules" (steps: List<Step>) {
+  world = build(steps)
+  written = documents(make_plan(world.files), :en)
+  imported = csv.rows(written[0].text, ',')[1..].map(cells => {
+    Row { number: cells[0], village: cells[1], kind: cells[2], when: cells[5], to: cells[6] }
+  })
+
+  changes = listed_changes(written[1].text)
+
+  for row in imported {
+    for other in imported {
+      if not other.number.starts_with(row.number) { continue }
+      expect other.number == row.number and other.kind == row.kind
+      expect other.village == row.village or row.kind == "emergency"
+    }
+  }
+
+  for row in world.rows {
+    now = changes.get((row.village, row.number)) else row.number
+    expect endings(imported, true, row.village, now)
+      == endings(world.rows, false, row.village, row.number)
+
+    directory = written.first_where(document => document.name == "directory-{row.village}.txt")
+    expect directory?.text.words().has(now) == true
+    if now != row.number {
+      expect row.kind != "emergency"
+      expect not world.former.has(now) and world.rows.all(other => other.number != now)
+    }
+  }
+}
+
+const example = embed "../example/"
+
+// Changes one byte of one of the example's files, or cuts the file off there.
+test "damaged input is refused or merged, and never crashes" (
+  file: u8,
+  position: u16,
+  new_byte: Ascii?,
+) {
+  files = Files.load(wanted => {
+    at = example.find_where(((name, _)) => name == wanted) else panic("the example is complete")
+    var bytes = copy example[at].1
+    if at == Int(file) % example.size {
+      index = Int(position) % bytes.size
+      if new_byte is some(byte) { bytes[index] = byte } else { bytes.truncate(index) }
+    }
+
+    bytes.utf8_lossy()
+  })
+
+  merged = make_plan(files) catch _ { return }
+  expect documents(merged, :es).size == merged.today.villages.size + 2
+}

@@ -1,0 +1,73 @@
+#!/usr/bin/env python3
+"""Merges networks far larger than any valley's, and checks the import against the input."""
+import csv
+import os
+import random
+import subprocess
+
+PROGRAM = os.environ["PROGRAM"]
+
+
+def write(path, header, rows):
+    with open(path, "w", newline="") as file:
+        csv.writer(file).writerows([header.split(), *rows])
+
+
+def merge(name, numbers_by_village, reserved):
+    """Returns the length of the longest new number. The first number of a village is a group."""
+    rng = random.Random(1)
+    phones, groups, services, forwards, before = [], [], [], [], {}
+    for index, (group, *numbers) in enumerate(numbers_by_village):
+        village = f"Pueblo {index}"
+        members = rng.sample(numbers, 5)
+        groups.append([village, group, "Clínica", " ".join(members)])
+        services.append([village, "911", "Emergencias", "yes", group])
+        before[village, group] = [("dialed", member) for member in members]
+        before[village, "911"] = [("dialed", group)]
+        for number in numbers:
+            sim, to = str(len(phones)), rng.choice(numbers)
+            phones.append([village, number, f"Persona {sim}", sim])
+            forwards.append([village, number, "busy", to])
+            before[village, number] = [("dialed", f"sim:{sim}"), ("busy", to)]
+
+    os.mkdir(name)
+    write(f"{name}/subscribers.csv", "village number name sim", phones)
+    write(f"{name}/groups.csv", "village number name members", groups)
+    write(f"{name}/services.csv", "village code name emergency to", services)
+    write(f"{name}/forwards.csv", "village from when to", forwards)
+    write(f"{name}/reserved.csv", "first last purpose", [[*ends, ""] for ends in reserved])
+    subprocess.run([PROGRAM, name, f"{name}-plan"], check=True, stdout=subprocess.DEVNULL)
+
+    with open(f"{name}-plan/exchange.csv", newline="") as file:
+        rows = list(csv.DictReader(file))
+    new = {(row["village"], row["old_number"]): row["number"] for row in rows}
+    after = {}
+    for row in rows:
+        after.setdefault((row["village"], row["old_number"]), []).append((row["when"], row["to"]))
+
+    assert after == {
+        (village, number): [(when, to if ":" in to else new[village, to]) for when, to in routes]
+        for (village, number), routes in before.items()
+    }, "a route changed"
+    dialable = sorted(["911", *(now for (_, was), now in new.items() if was != "911")])
+    assert not any(b.startswith(a) for a, b in zip(dialable, dialable[1:])), "numbers clash"
+    old = {was for _, was in before}
+    for (_, was), now in new.items():
+        assert now == was or (was != "911" and now not in old), f"{was} became {now}"
+        assert not any(first <= now[: len(first)] <= last for first, last in reserved), now
+    return max(map(len, dialable))
+
+
+def span(first, last):
+    return [str(number) for number in range(first, last + 1)]
+
+
+# Every village counts up from the same number, so nearly all have to change.
+assert merge("same", [span(2000, 3999)] * 50, [("0", "0"), ("8000", "8999")]) == 6
+
+# Numbers are scattered, so there are no short prefixes, and one digit changes instead.
+scattered = [random.Random(seed).sample(span(20000, 89999), 1000) for seed in range(20)]
+assert merge("scattered", scattered, [("0", "1"), ("92", "99"), ("90", "90")]) == 5
+
+# One village has every number that isn't reserved.
+merge("full", [span(2000, 8999)] * 5, [("0", "1"), ("900", "910"), ("912", "999")])
