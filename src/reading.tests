@@ -106,3 +106,6 @@ test "a reference has to lead to a number that's in service in its own village" 
     "forwards.csv:7: 22 already has a forward for busy",
   ]
 }
+
+expect problems_in(samples.files("A,21,Luz\u{1b}[2J,1,"))
+  == ["subscribers.csv:2: the name column has a control character"]

@@ -20,6 +20,10 @@ pub fn Row.cell(self, column: Str) -> Str { @cells.get(column) else "" }
 pub fn Row.filled_cell(self, column: Str) -> Str {
   cell = @cell(column)
   if cell.is_empty() { fail BadRow { message: "the {column} column is empty" } }
+  if cell.has_controls() {
+    fail BadRow { message: "the {column} column has a control character" }
+  }
+
   cell
 }
 
