@@ -18,3 +18,27 @@
 5. Nobody has a number in a reserved range, unless it's an emergency code.
 6. No more numbers change than have to, and every one that does is on the list.
 7. I get the whole plan or none of it, and no file of mine is overwritten.
+
+## Other rules
+- If one emergency code begins another, the input is refused, since neither may change.
+- 911 and 112 are refused as anything but emergency codes, and no replacement equals, begins or
+  begins with either, since handsets treat them as emergency calls.
+- A reference to a number that its village doesn't have in service is refused, and not dropped.
+- Forwards that go in a circle are carried over as they are.
+- Only a phone or a group can be forwarded, and only once for each condition.
+- A village has each number once, and a sim has one number. A village's number may begin another of
+  its own today, and then at least one of them changes.
+- Village names that differ only in case, accents or punctuation are one village. Each village has
+  to appear in subscribers.csv.
+- Villages share a service code if it has the same outside or feature destinations in each. It counts
+  once for each village when numbers compete, moves as one, and is in the import once, under the
+  first village.
+- Between a short number and a single longer one that it begins, the short one stays.
+- A former number doesn't stop someone in another village from keeping the same number.
+- The village with the most changes gets the best prefix. A replacement only begins with 0 if its old
+  number did, or if nothing else is free.
+- If something has to move, and the kept numbers leave no all-digit number free, one more moves to
+  make room. If reserved ranges and emergency codes leave none, the input is refused.
+- CSV files may use commas, semicolons or tabs. Columns may be in any order, and others are ignored.
+- Mistakes are reported with their file and line: first all those in subscribers, then those in
+  groups, services and ranges, and then those in references and forwards.
