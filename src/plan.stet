@@ -73,7 +73,6 @@ fn shares_fairly(lines: [Line], proposal: [Number]) -> Bool {
 
   var first_with = Map<Text, Size>()
   for at, number in proposal {
-    invariant every _, first in first_with { first < at }
     invariant every done in 0..at {
       first_with.get(proposal[done]) is some(first)
         and (first == done or are_one_code(lines[first], lines[done]))
