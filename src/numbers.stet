@@ -1,4 +1,5 @@
 // What can be dialed, and when two numbers get in each other's way.
+import ./rules
 
 // The keys that a caller presses. It's text, since 066 isn't 66.
 pub type Number = Text where is_dialable(it)
@@ -16,6 +17,12 @@ pub fn clash(a: Str, b: Str) -> Bool { a.starts_with(b) or b.starts_with(a) }
 
 // Handsets treat these as emergency calls, whatever a numbering plan says.
 pub const handset_emergency_codes: List<Number> = ["112", "911"]
+
+pub fn clashes_with_handset_code(keys: Str) -> Bool {
+  claim result == not rules.is_clear_of_handset_codes(keys.bytes)
+
+  handset_emergency_codes.any(code => clash(code, keys))
+}
 
 // Every number from `first` to `last` is set aside by the shared plan.
 pub data Reserved { first: Number, last: Number, purpose: Text } where is_range(first, last)

@@ -31,18 +31,32 @@ pub type Plan {
         and every former in @today.former_numbers { not begins(now.number.bytes, former.bytes) }
     }
   }
+  // No replacement gets in the way of what handsets take for an emergency, listed or not.
+  claim every at, now in @lines {
+    if now.number != @today.lines[at].number { rules.is_clear_of_handset_codes(now.number.bytes) }
+  }
   // Only emergency codes are in reserved ranges.
   claim every line in @lines {
     line.kind == :emergency or not numbers.is_reserved(@reserved, line.number)
   }
 
-pub type BrokenRule = shared_number | number_begins_another | emergency_changed | reserved | reused
+pub type BrokenRule =
+  | shared_number
+  | number_begins_another
+  | emergency_changed
+  | reserved
+  | handset_code
+  | reused
 
 // Checks a proposal, which has a number for each line, and rewrites every reference to match it.
 pub fn approve(take today: Networks, take reserved: List<Reserved>, proposal: [Number]) -> Plan {
   require proposal.size == today.lines.size
   claim if succeeds {
     identical(result.today, old today) and result.reserved == old reserved
+  }
+
+  claim if succeeds {
+    every at, line in result.lines { line.number == proposal[at] }
   }
 
   if not shares_fairly(today.lines, proposal) { fail BrokenRule.shared_number }
@@ -52,6 +66,8 @@ pub fn approve(take today: Networks, take reserved: List<Reserved>, proposal: [N
       if proposal[at] != line.number { fail BrokenRule.emergency_changed }
     } else if numbers.is_reserved(reserved, proposal[at]) {
       fail BrokenRule.reserved
+    } else if proposal[at] != line.number and numbers.clashes_with_handset_code(proposal[at]) {
+      fail BrokenRule.handset_code
     }
   }
 

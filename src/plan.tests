@@ -42,3 +42,15 @@ test "a proposal that breaks a rule is refused" {
   expect approved("21 456 22 30 911 911 *1 *1") fails :reused
   expect approved("21 45 22 30 911 911 *1 *1") fails :reused
 }
+
+test "a replacement stays clear of 911 and 112, though no village lists them" {
+  today = reading.read(samples.files(samples.phones("A:21 B:21"))).networks
+  near: Number = each("911", "91", "9", "9115", "112", "11", "1", "1125")
+  expect approve(today, [], ["21", near]) fails :handset_code
+  expect approve(today, [], ["21", "912"]) succeeds
+}
+
+test "a number that's kept may be near a handset's code" {
+  today = reading.read(samples.files(samples.phones("A:1120 A:91"))).networks
+  expect approve(today, [], ["1120", "91"]) succeeds
+}

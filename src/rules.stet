@@ -7,6 +7,13 @@ pub spec fn begins(start: [u8], keys: [u8]) -> Bool {
   start.size <= keys.size and keys[..start.size] == start
 }
 
+pub spec fn either_begins_other(a: [u8], b: [u8]) -> Bool { begins(a, b) or begins(b, a) }
+
+// The codes are spelled out again, so that one can't drop out of the program's list unnoticed.
+pub spec fn is_clear_of_handset_codes(keys: [u8]) -> Bool {
+  not either_begins_other(keys, "911") and not either_begins_other(keys, "112")
+}
+
 // A code that the exchange routes by the caller's village, or that does the same for everyone.
 pub spec fn is_common_code(line: Line) -> Bool {
   line.kind == :emergency
