@@ -1,5 +1,7 @@
 // What can be dialed, and when two numbers get in each other's way.
-import ./rules
+import ./rules { either_begins_other, have_same_shape, is_in_range, value_of }
+
+part proofs/ranges
 
 // The keys that a caller presses. It's text, since 066 isn't 66.
 pub type Number = Text where is_dialable(it)
@@ -39,6 +41,9 @@ pub fn is_range(first: Str, last: Str) -> Bool {
 
 // Returns true if `keys` equals a number in the range, begins one, or begins with one.
 pub fn Reserved.clashes_with(self, keys: Str) -> Bool {
+  claim result == not rules.is_clear_of_range(self, keys.bytes)
+
+  proof ends_decide(self, keys.bytes)
   size = min(keys.size, @first.size)
   for at in 0..size {
     if keys[at].is_digit() != @first[at].is_digit() { return false }
@@ -54,5 +59,7 @@ pub fn Reserved.covers(self, digits: Str) -> Bool {
 }
 
 pub fn is_reserved(ranges: [Reserved], keys: Str) -> Bool {
+  claim result == any range in ranges { not rules.is_clear_of_range(range, keys.bytes) }
+
   ranges.any(range => range.clashes_with(keys))
 }

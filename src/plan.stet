@@ -37,7 +37,8 @@ pub type Plan {
   }
   // Only emergency codes are in reserved ranges.
   claim every line in @lines {
-    line.kind == :emergency or not numbers.is_reserved(@reserved, line.number)
+    line.kind == :emergency
+      or every range in @reserved { rules.is_clear_of_range(range, line.number.bytes) }
   }
 
 pub type BrokenRule =

@@ -2,6 +2,7 @@
 //
 // `before` is the villages' lines today, and `after` is the same lines under the plan.
 import ./networks { Line, Route, Target, When }
+import ./numbers { Reserved }
 
 pub spec fn begins(start: [u8], keys: [u8]) -> Bool {
   start.size <= keys.size and keys[..start.size] == start
@@ -12,6 +13,32 @@ pub spec fn either_begins_other(a: [u8], b: [u8]) -> Bool { begins(a, b) or begi
 // The codes are spelled out again, so that one can't drop out of the program's list unnoticed.
 pub spec fn is_clear_of_handset_codes(keys: [u8]) -> Bool {
   not either_begins_other(keys, "911") and not either_begins_other(keys, "112")
+}
+
+// What the digits come to, so 066 is 66 and *20 is 20.
+pub spec fn value_of(keys: [u8]) -> Int {
+  key = keys.last() else return 0
+  value_of(keys[..keys.size - 1]) * 10 + if key is '0'..='9' { key - '0' } else { 0 }
+}
+
+// Whether they differ only in which digits they have, as *20 and *57 do.
+pub spec fn have_same_shape(a: [u8], b: [u8]) -> Bool {
+  a.size == b.size and every at in 0..a.size {
+    a[at] == b[at] or (a[at] is '0'..='9' and b[at] is '0'..='9')
+  }
+}
+
+// Whether you'd come to `number` in counting from the range's first number to its last.
+pub spec fn is_in_range(range: Reserved, number: [u8]) -> Bool {
+  have_same_shape(range.first.bytes, number)
+    and value_of(range.first.bytes) <= value_of(number) <= value_of(range.last.bytes)
+}
+
+// Whether `keys` neither equals, begins nor begins with any number in the range.
+pub spec fn is_clear_of_range(range: Reserved, keys: [u8]) -> Bool {
+  every number: [u8] {
+    if is_in_range(range, number) { not either_begins_other(number, keys) }
+  }
 }
 
 // A code that the exchange routes by the caller's village, or that does the same for everyone.
