@@ -40,6 +40,12 @@ pub type Networks {
   pub readonly former_numbers: List<Number> = [],
   positions: Map<(Size, Text), Size> = Map(),
 }
+  // The import tells villages apart by name alone, and routes emergency calls by it.
+  claim every b in 0..@villages.size {
+    every a in 0..b { @villages[a].name != @villages[b].name }
+  }
+  claim every village in @villages { village.key == village_key(village.name) }
+  claim every line in @lines { line.village < @villages.size }
   claim every at, line in @lines { @positions.get((line.village, line.number)) == at }
   claim every key, at in @positions {
     at < @lines.size and @lines[at].village == key.0 and @lines[at].number == key.1
@@ -78,6 +84,8 @@ pub fn Networks.find(self, village: Size, number: Str) -> Size? {
 
 // Returns false, and adds nothing, if the village already has that number.
 pub fn Networks.add_line(edit self, take line: Line) -> Bool {
+  require line.village < @villages.size
+
   if @find(line.village, line.number) is not none { return false }
   @positions[(line.village, line.number)] = @lines.size
   @lines.push(line)
