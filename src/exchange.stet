@@ -1,31 +1,50 @@
 // Writes the exchange's import, which has a row for each route.
 import csv
-import ./import_rules { Row, is_well_formed, rows_in, rows_of_line }
-import ./networks { Route, Target }
+import ./import_rules { Row, is_well_formed, rows_for, rows_in, rows_of_line }
+import ./networks { Line, Target }
 import ./plan { Plan }
+import ./rules
 
-part proofs/cells
+part proofs/cells, proofs/routing
 
 const header: List<Text> = ["number", "village", "kind", "name", "old_number", "when", "to"]
 
-pub fn import_table(plan: Plan) -> Text { write_lines(plan, listed_lines(plan)) }
+pub fn import_table(plan: Plan) -> Text {
+  claim is_well_formed(result.bytes)
+  claim import_rules.has_every_line(rows_in(result.bytes), plan)
+  claim import_rules.has_only_lines(rows_in(result.bytes), plan)
+
+  listed = listed_lines(plan)
+  proof every_line_is_there(plan, listed)
+  proof only_lines_are_there(plan, listed)
+  write_lines(plan, listed)
+}
 
 // Returns the positions of the lines that get rows, in the order of their numbers.
 fn listed_lines(plan: Plan) -> List<Size> {
+  claim lists_each_once(plan, result)
+
   var listed = List<Size>(), codes = Set<Text>()
-  for at in plan.positions().sorted_by(at => plan.lines[at].number[..]) {
-    line = plan.lines[at]
+  for at, line in plan.lines {
+    invariant every other in listed { other < at }
+    invariant every code: Text {
+      codes.has(code) == any done in 0..at {
+        plan.lines[done].kind == :service and plan.lines[done].number == code
+      }
+    }
+
+    invariant every done in 0..at { listed.count(other => stands_for(plan, other, done)) == 1 }
 
     // A shared service code does the same for everyone, so once is enough.
     if line.kind != :service or codes.add(line.number) { listed.push(at) }
   }
 
-  listed
+  listed.sorted_by(at => plan.lines[at].number[..])
 }
 
 fn write_lines(plan: Plan, listed: [Size]) -> Text {
   claim is_well_formed(result.bytes)
-  claim rows_in(result.bytes) == listed.flat_map(at => rows_of_line(plan, at))
+  claim rows_in(result.bytes) == rows_of_lines(plan, listed)
 
   var writer = csv.Writer.for_programs(',', line_ending: :lf)
   spec empty = writer.pending_text()
@@ -34,7 +53,7 @@ fn write_lines(plan: Plan, listed: [Size]) -> Text {
   spec var written: List<List<Text>> = []
   for done, at in listed {
     invariant has_written(writer, [header] + written)
-    invariant as_rows(written) == listed[..done].flat_map(line => rows_of_line(plan, line))
+    invariant as_rows(written) == rows_of_lines(plan, listed[..done])
 
     spec earlier = as_rows(written)
     for step in 0..plan.lines[at].routes.size {

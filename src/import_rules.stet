@@ -1,7 +1,7 @@
 // How the exchange reads exchange.csv and routes calls by it, as README.md asks it to, and what the
 // file has to say. None of this runs.
 import csv
-import ./networks { Route, Target }
+import ./networks { Line, Target }
 import ./plan { Plan }
 
 pub spec data Row {
@@ -75,4 +75,43 @@ pub spec fn rows_of_line(plan: Plan, at: Int) -> List<Row> {
     when: route.when.name.bytes,
     to: spelling(route.to),
   })
+}
+
+// The rows that the exchange chooses among when `number` is dialed in `village`. Only an emergency
+// row depends on the village.
+pub spec fn rows_for(rows: [Row], village: [u8], number: [u8]) -> [Row] {
+  rows.filter(row => row.number == number and (row.kind != "emergency" or row.village == village))
+}
+
+// Whether the exchange should connect the line's new number from `village`.
+pub spec fn is_open_to(plan: Plan, line: Line, village: [u8]) -> Bool {
+  line.kind != :emergency or village == village_name(plan, line.village)
+}
+
+// A row that passes a call on needs the line's village too, in case it goes to an emergency code.
+pub spec fn are_routes_of(rows: [Row], plan: Plan, line: Line) -> Bool {
+  rows.size == line.routes.size and every step, route in line.routes {
+    rows[step].when == route.when.name.bytes
+      and rows[step].to == spelling(route.to)
+      and (route.to is not :local(_) or rows[step].village == village_name(plan, line.village))
+  }
+}
+
+// Whether each line's number has just that line's routes, in order, from any village. An emergency
+// code has them in its own village.
+pub spec fn has_every_line(rows: [Row], plan: Plan) -> Bool {
+  every line in plan.lines {
+    every village: [u8] {
+      if is_open_to(plan, line, village) {
+        are_routes_of(rows_for(rows, village, line.number.bytes), plan, line)
+      }
+    }
+  }
+}
+
+// With no other rows, what a Plan claims about its numbers is true of the file's.
+pub spec fn has_only_lines(rows: [Row], plan: Plan) -> Bool {
+  every row in rows {
+    any at in 0..plan.lines.size { rows_of_line(plan, at).has(row) }
+  }
 }
