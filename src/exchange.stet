@@ -1,11 +1,13 @@
 // Writes the exchange's import, which has a row for each route.
 import csv
-import ./import_rules { Row, is_well_formed, rows_for, rows_in, rows_of_line }
+import ./import_rules {
+  Row, call_in_import, call_today, is_well_formed, rows_for, rows_in, rows_of_line,
+}
 import ./networks { Line, Target }
 import ./plan { Plan }
 import ./rules
 
-part proofs/cells, proofs/routing
+part proofs/calls, proofs/cells, proofs/routing
 
 const header: List<Text> = ["number", "village", "kind", "name", "old_number", "when", "to"]
 
@@ -13,10 +15,12 @@ pub fn import_table(plan: Plan) -> Text {
   claim is_well_formed(result.bytes)
   claim import_rules.has_every_line(rows_in(result.bytes), plan)
   claim import_rules.has_only_lines(rows_in(result.bytes), plan)
+  claim import_rules.keeps_every_call(rows_in(result.bytes), plan)
 
   listed = listed_lines(plan)
   proof every_line_is_there(plan, listed)
   proof only_lines_are_there(plan, listed)
+  proof every_call_is_kept(rows_of_lines(plan, listed), plan)
   write_lines(plan, listed)
 }
 

@@ -3,6 +3,7 @@
 import csv
 import ./networks { Line, Target }
 import ./plan { Plan }
+import ./rules
 
 pub spec data Row {
   number: List<u8>,
@@ -101,9 +102,9 @@ pub spec fn are_routes_of(rows: [Row], plan: Plan, line: Line) -> Bool {
 // code has them in its own village.
 pub spec fn has_every_line(rows: [Row], plan: Plan) -> Bool {
   every line in plan.lines {
-    every village: [u8] {
-      if is_open_to(plan, line, village) {
-        are_routes_of(rows_for(rows, village, line.number.bytes), plan, line)
+    every village in plan.today.villages {
+      if is_open_to(plan, line, village.name.bytes) {
+        are_routes_of(rows_for(rows, village.name.bytes, line.number.bytes), plan, line)
       }
     }
   }
@@ -113,5 +114,38 @@ pub spec fn has_every_line(rows: [Row], plan: Plan) -> Bool {
 pub spec fn has_only_lines(rows: [Row], plan: Plan) -> Bool {
   every row in rows {
     any at in 0..plan.lines.size { rows_of_line(plan, at).has(row) }
+  }
+}
+
+// Follows a call today. At each line, the next choice says which of its routes is taken. Returns
+// the conditions on the way and then where the call ends, as in ["busy", "dialed", "sim:7"].
+pub spec fn call_today(lines: [Line], village: Int, to: Target, choices: [Int]) -> List<List<u8>> {
+  :local(number) = to else return [spelling(to)]
+  choice = choices.first() else return []
+  line = lines.first_where(line => rules.answers_today(line, village, number)) else return []
+  route = line.routes.get(choice) else return []
+  [route.when.name.bytes] + call_today(lines, village, route.to, choices[1..])
+}
+
+// Follows a call in the same way, by nothing but the import's cells.
+pub spec fn call_in_import(rows: [Row], village: [u8], to: [u8], choices: [Int]) -> List<List<u8>> {
+  if to.has(':') { return [to] }
+  choice = choices.first() else return []
+  row = rows_for(rows, village, to).get(choice) else return []
+  [row.when] + call_in_import(rows, row.village, row.to, choices[1..])
+}
+
+// Whether a call to each line's new number goes just as one to its old number goes today, however
+// many forwards and groups it passes.
+pub spec fn keeps_every_call(rows: [Row], plan: Plan) -> Bool {
+  every at, was in plan.today.lines {
+    every caller in plan.today.villages {
+      every choices: [Int] {
+        if is_open_to(plan, plan.lines[at], caller.name.bytes) {
+          call_in_import(rows, caller.name.bytes, plan.lines[at].number.bytes, choices)
+            == call_today(plan.today.lines, was.village, :local(was.number), choices)
+        }
+      }
+    }
   }
 }

@@ -24,6 +24,10 @@ pub type Plan {
   }
   // Every forward, group and code reaches the same phones as before.
   claim every at in 0..@lines.size { rules.is_carried_over(@today.lines, @lines, at) }
+  // No reference leads nowhere, since it could then lead to another village's line.
+  claim every line in @today.lines {
+    every route in line.routes { rules.leads_somewhere(@today.lines, line.village, route.to) }
+  }
   // Nobody who dials an old number reaches a replacement, even partway through.
   claim every at, now in @lines {
     if now.number != @today.lines[at].number {

@@ -61,8 +61,14 @@ pub spec fn answers_today(line: Line, village: Int, number: Str) -> Bool {
 }
 
 // Under the plan it reaches any village, though a common code is taken from the caller's own.
+// That tells a Plan's lines apart. How the exchange routes a call is in import_rules.stet.
 pub spec fn answers_in_plan(line: Line, village: Int, number: Str) -> Bool {
   line.number == number and (line.village == village or not is_common_code(line))
+}
+
+pub spec fn leads_somewhere(before: [Line], village: Int, target: Target) -> Bool {
+  :local(number) = target else return true
+  any line in before { answers_today(line, village, number) }
 }
 
 // Whether a reference from `village` leads to just the same lines, or the same place outside them.

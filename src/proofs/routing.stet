@@ -22,13 +22,17 @@ proof fn every_line_is_there(plan: Plan, listed: [Size]) {
 
   rows = rows_of_lines(plan, listed)
   prove every at, line in plan.lines {
-    every village: [u8] {
-      if import_rules.is_open_to(plan, line, village) {
-        import_rules.are_routes_of(rows_for(rows, village, line.number.bytes), plan, line)
+    every village in plan.today.villages {
+      if import_rules.is_open_to(plan, line, village.name.bytes) {
+        import_rules.are_routes_of(
+          rows_for(rows, village.name.bytes, line.number.bytes),
+          plan,
+          line,
+        )
       }
     }
   } by {
-    line_is_there(plan, listed, at, village)
+    line_is_there(plan, listed, at, village.name.bytes)
   }
 }
 
