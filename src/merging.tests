@@ -3,11 +3,33 @@
 import csv
 import ./samples
 
-const pool = ["2", "3", "21", "22", "32", "210", "221", "321", "421", "66", "661", "*1", "*12", "#"]
-const ranges = ["0,0,", "4,9,", "30,35,", "220,229,", "*2,*9,", "1,1,"]
+const pool = [
+  "2", "3", "21", "22", "32", "210", "221", "321", "421", "66", "661", "*1", "*12", "#", "07", "1",
+  "91", "1125", "36", "*2",
+]
+
+data Range { symbol: Text = "", first: Int, last: Int }
+
+const ranges = [
+  Range { first: 0, last: 0 },
+  Range { first: 4, last: 9 },
+  Range { first: 30, last: 35 },
+  Range { first: 220, last: 229 },
+  Range { symbol: "*", first: 2, last: 9 },
+  Range { first: 1, last: 1 },
+  // These two push replacements up against 112 and 911.
+  Range { first: 37, last: 90 },
+  Range { first: 120, last: 209 },
+]
+
+fn Range.members(self) -> List<Text> {
+  List.filled_by(@last - @first + 1, at => "{@symbol}{@first + at}")
+}
+
+fn Range.purpose(self) -> Text { "From {@symbol}{@first}" }
 
 type Village = a | b | c
-type Pick = Int where 0 <= it < 14
+type Pick = Int where 0 <= it < 20
 
 type Step =
   | phone(Village, Pick)
@@ -20,9 +42,14 @@ type Step =
   | reserve(u8)
 
 // A route, as a row of the input or of the import gives it.
-data Row { village: Text, number: Text, kind: Text, when: Text, to: Text }
+data Row { village: Text, number: Text, kind: Text, name: Text, when: Text, to: Text }
 
-data World { files: Files, rows: List<Row> = [], former: List<Text> = [] }
+data World {
+  files: Files,
+  rows: List<Row> = [],
+  former: List<Text> = [],
+  reserved: List<Range> = [],
+}
 
 fn World.numbers_in(self, village: Village) -> List<Text> {
   Set.of(@rows.filter(row => row.village == village.name).map(row => row.number)).keys()
@@ -36,7 +63,8 @@ fn World.choose(self, village: Village, choice: u8) -> Text {
 // Adds nothing if the village already has the number.
 fn World.add(edit self, village: Village, number: Str, kind: Str, targets: List<Text>) {
   if @numbers_in(village).has(number) { return }
-  start = "{village.name},{number},Name"
+  name = "Name{@rows.size}"
+  start = "{village.name},{number},{name}"
   match kind {
     "phone" => @files.subscribers.add("{start},{targets[0].trim_prefix("sim:")},\n")
     "group" => @files.groups.add("{start},{targets.join(" ")}\n")
@@ -45,7 +73,7 @@ fn World.add(edit self, village: Village, number: Str, kind: Str, targets: List<
   }
 
   for to in targets {
-    @rows.push(Row { village: village.name, number, kind, when: "dialed", to })
+    @rows.push(Row { village: village.name, number, kind, name, when: "dialed", to })
   }
 }
 
@@ -54,7 +82,12 @@ fn World.add_forward(edit self, village: Village, from: Str, when: Str, to: Str)
   kind = routes[0].kind
   if kind is not "phone" | "group" or routes.any(row => row.when == when) { return }
   @files.forwards.add("{village.name},{from},{when},{to}\n")
-  @rows.push(Row { village: village.name, number: from, kind, when, to })
+  @rows.push(Row { ..routes[0], when, to })
+}
+
+fn World.reserve(edit self, range: Range) {
+  @files.reserved.add("{range.symbol}{range.first},{range.symbol}{range.last},{range.purpose()}\n")
+  @reserved.push(range)
 }
 
 fn build(steps: [Step]) -> World {
@@ -76,7 +109,7 @@ fn build(steps: [Step]) -> World {
         when = if is_busy { "busy" } else { "always" }
         world.add_forward(v, world.choose(v, from), when, world.choose(v, to))
       }
-      :reserve(range) => world.files.reserved.add("{ranges[Int(range) % ranges.size]}\n")
+      :reserve(range) => world.reserve(ranges[Int(range) % ranges.size])
     }
   }
 
@@ -103,7 +136,8 @@ fn listed_changes(page: Str) -> Map<(Text, Text), Text> {
   for line in page.lines() {
     match line.words().list() {
       [name] if Village.from_name(name) is not none => village = name
-      [was, now, "Name", ..] if was != "Before" => changes[(village, was)] = now
+      [was, now, name, ..] if was != "Before" and name.starts_with("Name") =>
+        changes[(village, was)] = now
       else => {}
     }
   }
@@ -111,14 +145,24 @@ fn listed_changes(page: Str) -> Map<(Text, Text), Text> {
   changes
 }
 
+fn clash(a: Str, b: Str) -> Bool { a.starts_with(b) or b.starts_with(a) }
+
 test "the written files keep the spec's rules" (steps: List<Step>) {
   world = build(steps)
   written = documents(make_plan(world.files), :en)
   imported = csv.rows(written[0].text, ',')[1..].map(cells => {
-    Row { number: cells[0], village: cells[1], kind: cells[2], when: cells[5], to: cells[6] }
+    Row {
+      number: cells[0],
+      village: cells[1],
+      kind: cells[2],
+      name: cells[3],
+      when: cells[5],
+      to: cells[6],
+    }
   })
 
   changes = listed_changes(written[1].text)
+  reserved = world.reserved.flat_map(range => range.members())
 
   for row in imported {
     for other in imported {
@@ -126,6 +170,8 @@ test "the written files keep the spec's rules" (steps: List<Step>) {
       expect other.number == row.number and other.kind == row.kind
       expect other.village == row.village or row.kind == "emergency"
     }
+
+    expect row.kind == "emergency" or not reserved.any(member => clash(member, row.number))
   }
 
   for row in world.rows {
@@ -137,7 +183,9 @@ test "the written files keep the spec's rules" (steps: List<Step>) {
     expect directory?.text.words().has(now) == true
     if now != row.number {
       expect row.kind != "emergency"
-      expect not world.former.has(now) and world.rows.all(other => other.number != now)
+      expect not world.former.any(former => former.starts_with(now))
+      expect not world.rows.any(other => other.number.starts_with(now))
+      expect not clash(now, "911") and not clash(now, "112")
     }
   }
 }
