@@ -55,6 +55,9 @@ fn World.numbers_in(self, village: Village) -> List<Text> {
   Set.of(@rows.filter(row => row.village == village.name).map(row => row.number)).keys()
 }
 
+// Returns the first row of each line. No two lines have the same name.
+fn World.lines(self) -> List<Row> { @rows.group_by(row => row.name).map((_, rows) => rows[0]) }
+
 fn World.choose(self, village: Village, choice: u8) -> Text {
   all = @numbers_in(village)
   all[Int(choice) % all.size]
@@ -130,14 +133,30 @@ fn endings(rows: [Row], is_joined: Bool, village: Str, number: Str, hops: Int = 
     })
 }
 
-// Returns each village's old and new numbers, by reading the list of shortcuts.
-fn listed_changes(page: Str) -> Map<(Text, Text), Text> {
-  var changes = Map<(Text, Text), Text>(), village = ""
+// A row of the list of shortcuts.
+data Change { village: Text, was: Text, now: Text, name: Text, outcome: Text }
+
+// What was written for a world, read back.
+data Output { documents: List<Document>, imported: List<Row>, changes: List<Change> }
+
+fn merge(world: World) -> Output {
+  written = documents(make_plan(world.files), :en)
+  imported = csv.rows(written[0].text, ',')[1..].map(cells => {
+    [number, village, kind, name, _, when, to] = cells else panic("a row has seven cells")
+    Row { number, village, kind, name, when, to }
+  })
+
+  Output { documents: written, imported, changes: listed_changes(written[1].text) }
+}
+
+fn listed_changes(page: Str) -> List<Change> {
+  var changes = List<Change>(), village = ""
   for line in page.lines() {
-    match line.words().list() {
+    words = line.words().list()
+    match words {
       [name] if Village.from_name(name) is not none => village = name
       [was, now, name, ..] if was != "Before" and name.starts_with("Name") =>
-        changes[(village, was)] = now
+        changes.push(Change { village, was, now, name, outcome: words[3..].join(" ") })
       else => {}
     }
   }
@@ -145,23 +164,31 @@ fn listed_changes(page: Str) -> Map<(Text, Text), Text> {
   changes
 }
 
+// A line that isn't on the list of shortcuts has to be at its old number.
+fn Output.new_number(self, line: Row) -> Text {
+  change = @changes.first_where(change => change.name == line.name) else return line.number
+  change.now
+}
+
+// Returns each entry behind its heading, as in "Phones Name3 421 (was 21)".
+fn Output.directory(self, village: Village) -> List<Text> {
+  page = @documents.first_where(page => page.name == "directory-{village.name}.txt")
+    else panic("each village has a directory")
+  var entries = List<Text>(), heading = ""
+  for line in page.text.lines() {
+    if line is "Emergencies" | "Services" | "Groups" | "Phones" { heading = line }
+    if line.starts_with("Name") { entries.push("{heading} {line.words().list().join(" ")}") }
+  }
+
+  entries
+}
+
 fn clash(a: Str, b: Str) -> Bool { a.starts_with(b) or b.starts_with(a) }
 
 test "the written files keep the spec's rules" (steps: List<Step>) {
   world = build(steps)
-  written = documents(make_plan(world.files), :en)
-  imported = csv.rows(written[0].text, ',')[1..].map(cells => {
-    Row {
-      number: cells[0],
-      village: cells[1],
-      kind: cells[2],
-      name: cells[3],
-      when: cells[5],
-      to: cells[6],
-    }
-  })
-
-  changes = listed_changes(written[1].text)
+  output = merge(world)
+  imported = output.imported
   reserved = world.reserved.flat_map(range => range.members())
 
   for row in imported {
@@ -175,18 +202,82 @@ test "the written files keep the spec's rules" (steps: List<Step>) {
   }
 
   for row in world.rows {
-    now = changes.get((row.village, row.number)) else row.number
+    now = output.new_number(row)
     expect endings(imported, true, row.village, now)
       == endings(world.rows, false, row.village, row.number)
 
-    directory = written.first_where(document => document.name == "directory-{row.village}.txt")
-    expect directory?.text.words().has(now) == true
     if now != row.number {
       expect row.kind != "emergency"
       expect not world.former.any(former => former.starts_with(now))
       expect not world.rows.any(other => other.number.starts_with(now))
       expect not clash(now, "911") and not clash(now, "112")
     }
+  }
+}
+
+test "a directory has each of its village's names once, beside the number that reaches it" (
+  steps: List<Step>,
+) {
+  world = build(steps)
+  output = merge(world)
+  for village in Village.all {
+    var expected = List<Text>()
+    for line in world.lines().filter(line => line.village == village.name) {
+      heading = match line.kind {
+        "emergency" => "Emergencies"
+        "service" => "Services"
+        "group" => "Groups"
+        else => "Phones"
+      }
+
+      now = output.new_number(line)
+      was = if now == line.number { "" } else { " (was {line.number})" }
+      expected.push("{heading} {line.name} {now}{was}")
+
+      // A shared code is in the import under only one of its names.
+      expect line.to.starts_with("feature:") or output.imported.any(row => {
+        row.number == now and row.name == line.name and row.village == line.village
+      })
+    }
+
+    expect output.directory(village).sorted() == expected.sorted()
+  }
+}
+
+// What a caller in `village` gets from an exchange that connects as soon as it sees a number.
+fn outcome(world: World, output: Output, village: Str, keys: Str) -> Text {
+  if output.imported.first_where(row => keys.starts_with(row.number)) is some(row) {
+    // People know a shared code by their own village's name for it.
+    own = world.lines()
+      .filter(line => line.village == village and output.new_number(line) == row.number)
+    if own is [line] { return "Calls {line.name} ({village})" }
+    return if row.kind == "emergency" {
+      "Doesn't connect"
+    } else {
+      "Calls {row.name} ({row.village})"
+    }
+  }
+
+  for range in world.reserved {
+    if range.members().any(member => keys.starts_with(member)) {
+      return "Reserved number: {range.purpose()}"
+    }
+  }
+
+  "Doesn't connect"
+}
+
+test "the list of shortcuts has each change once, with who answers the old number" (
+  steps: List<Step>,
+) {
+  world = build(steps)
+  output = merge(world)
+  changed = world.lines().filter(line => output.new_number(line) != line.number)
+  expect output.changes.map(change => (change.village, change.was, change.name)).sorted()
+    == changed.map(line => (line.village, line.number, line.name)).sorted()
+
+  for change in output.changes {
+    expect change.outcome == outcome(world, output, change.village, change.was)
   }
 }
 
