@@ -47,15 +47,23 @@ pub fn decide(today: Networks, reserved: [Reserved]) -> Decision {
     kept_lines = Set.of(kept.map(holder => holder.lines[0]))
     movers = holders.filter(holder => not kept_lines.has(holder.lines[0]))
     left = Space(reserved, old_numbers, kept.map(holder => "{holder.number}"))
-    if movers.is_empty() or left.free_prefixes(1) is not none {
-      return Decision { movers, space: left }
-    }
+    if has_room(left, movers) { return Decision { movers, space: left } }
 
     // The kept numbers fill the whole plan, so one has to go, and the replacements will begin with
     // it.
     released = cheapest_to_release(keepers) else fail Impossible.no_room
     contenders.retain(holder => holder.number != released)
   }
+}
+
+fn has_room(left: Space, movers: [Holder]) -> Bool {
+  if left.free_prefixes(1) is not none { return true }
+  var trial = copy left
+  for mover in movers {
+    if trial.take_similar_code(mover.number) is none { return false }
+  }
+
+  true
 }
 
 fn holders_of(today: Networks) -> List<Holder> {

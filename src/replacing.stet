@@ -5,7 +5,6 @@
 import ./keeping { Holder }
 import ./networks { Networks }
 import ./numbers { Number, Reserved }
-import ./space { Space }
 
 // A longer prefix is harder to learn than one changed digit.
 const max_easy_prefix = 2
@@ -15,10 +14,9 @@ pub fn propose(today: Networks, reserved: [Reserved]) -> List<Number> {
   keeping.Decision { movers, space: left } = keeping.decide(today, reserved)
   var free = copy left, proposal = today.lines.map(line => line.number)
 
-  // A code such as *100 wouldn't look like a code behind a prefix.
   var waiting = List<Holder>()
   for mover in movers {
-    if not mover.number[0].is_digit() and take_similar(edit free, mover.number) is some(similar) {
+    if free.take_similar_code(mover.number) is some(similar) {
       assign(edit proposal, mover, similar)
     } else {
       waiting.push(mover)
@@ -33,11 +31,7 @@ pub fn propose(today: Networks, reserved: [Reserved]) -> List<Number> {
   for at, batch in batches {
     prefix = prefixes[at]
     for mover in batch {
-      similar = if prefix.size > max_easy_prefix {
-        take_similar(edit free, mover.number)
-      } else {
-        none
-      }
+      similar = if prefix.size > max_easy_prefix { free.take_similar(mover.number) } else { none }
 
       assign(edit proposal, mover, similar else "{prefix}{mover.number}")
     }
@@ -48,25 +42,6 @@ pub fn propose(today: Networks, reserved: [Reserved]) -> List<Number> {
 
 fn assign(edit proposal: List<Number>, holder: Holder, number: Str) {
   for at in holder.lines { proposal[at] = number }
-}
-
-// Takes a free number that differs from `number` in one digit. It tries the early digits first,
-// since people know a number by its ending.
-fn take_similar(edit free: Space, number: Str) -> Text? {
-  for at, key in number.bytes {
-    if not key.is_digit() { continue }
-    for step in 1..10 {
-      digit = (Int(key - '0') + step) % 10
-      if at == 0 and digit == 0 { continue }
-      similar = "{number[..at]}{digit}{number[at + 1..]}"
-      if free.is_free(similar) {
-        free.occupy(similar)
-        return similar
-      }
-    }
-  }
-
-  none
 }
 
 // Splits the movers into batches that can each go behind one prefix, largest first. A batch is a

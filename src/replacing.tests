@@ -38,3 +38,21 @@ test "where prefixes would be long, one digit changes if it can" {
 test "a full plan makes room under one number" {
   expect proposed(files(phones("A:2 A:3 B:2"), reserved: "0,1,\n4,9,")) == "2 333 302"
 }
+
+test "no phone moves to make room for a code that needs none" {
+  services = "A,*1,Store,no,2\nB,*1,Taxi,no,3"
+  expect proposed(files(phones("A:2 B:3"), services: services, reserved: "0,1,\n4,9,"))
+    == "2 3 *1 *2"
+}
+
+test "one does if the codes run out" {
+  services = "A,*1,Store,no,2\nB,*1,Taxi,no,3\nC,*1,Mill,no,outside:1"
+  subscribers = phones("A:2 B:3") + "C,2,,,former"
+  expect proposed(files(subscribers, services: services, reserved: "0,1,\n4,9,\n*3,*9,\n*0,*0,"))
+    == "2 333 *1 *2 30*1"
+}
+
+test "codes can be merged even if all digits are reserved" {
+  services = "A,*1,Balance,no,feature:b\nA,*12,Town,no,outside:1"
+  expect proposed(files("A,2,,,former", services: services, reserved: "0,9,")) == "*1 *22"
+}

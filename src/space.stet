@@ -34,6 +34,31 @@ pub fn Space.occupy(edit self, keys: Str) {
   if not @taken.add(keys) { panic("only a free number is given out") }
 }
 
+// Takes a free number that differs from `number` in one digit. It tries the early digits first,
+// since people know a number by its ending.
+pub fn Space.take_similar(edit self, number: Str) -> Text? {
+  for at, key in number.bytes {
+    if not key.is_digit() { continue }
+    for step in 1..10 {
+      digit = (Int(key - '0') + step) % 10
+      if at == 0 and digit == 0 { continue }
+      similar = "{number[..at]}{digit}{number[at + 1..]}"
+      if @is_free(similar) {
+        @occupy(similar)
+        return similar
+      }
+    }
+  }
+
+  none
+}
+
+// A code such as *100 wouldn't look like a code behind a prefix. Returns none for a number that
+// needs one.
+pub fn Space.take_similar_code(edit self, number: Str) -> Text? {
+  if number[0].is_digit() { none } else { @take_similar(number) }
+}
+
 // Returns `count` free prefixes, best first, of which none begins another. The longest is as short
 // as it can be. There's room for any number of them, or else for none.
 pub fn Space.free_prefixes(self, count: Size) -> List<Text>? {

@@ -1,0 +1,109 @@
+// Compares how many lines keep their number with the most that could, by trying every choice. The
+// search uses none of the program's own rules.
+import ./keeping
+import ./merging
+import ./samples
+
+// Two `balance` codes with one number can share it, and so can two of `voicemail` or `emergency`.
+type Use = phone | group | local_code | balance | voicemail | emergency
+
+data Entry { village: Int, number: Text, use: Use }
+
+// Everything that's all digits is reserved, unless it begins with one of the `open` numbers.
+table Room   | open: Str             | reserved: Str {
+  wide       | "0 1 2 3 4 5 6 7 8 9" | ""
+  two_digits | "2 3"                 | "0,1,\n4,9,"
+  one_digit  | "2"                   | "0,1,\n3,9,"
+  uneven     | "22 23 3"             | "0,1,\n20,21,\n24,29,\n4,9,"
+  around_911 | "2 91"                | "0,1,\n30,90,\n92,99,"
+  codes_only | ""                    | "0,9,"
+}
+
+fn Room.allows(self, number: Str) -> Bool {
+  not number[0].is_digit() or @open.words().any(start => number.starts_with(start))
+}
+
+fn can_both_stay(a: Entry, b: Entry) -> Bool {
+  if a.number == b.number {
+    return a.use == b.use and a.use is :balance | :voicemail | :emergency
+  }
+
+  not a.number.starts_with(b.number) and not b.number.starts_with(a.number)
+}
+
+// No number here has over three digits, so three that aren't taken leave room for any number more.
+fn has_free_digits(room: Room, kept: [Entry]) -> Bool {
+  for start in room.open.words() {
+    for rest in 0..100 {
+      digits = "{start}{rest.zero_pad(2)}"[..3]
+      if digits is not "911" | "112" and not kept.any(entry => digits.starts_with(entry.number)) {
+        return true
+      }
+    }
+  }
+
+  false
+}
+
+// Returns none if there's no plan. A star code can always get another, since none is reserved here.
+fn most_kept(room: Room, undecided: [Entry], kept: [Entry], needs_digits: Bool) -> Int? {
+  entry = undecided.first() else {
+    return if needs_digits and not has_free_digits(room, kept) { none } else { kept.size }
+  }
+
+  var counts = List<Int?>()
+  if (entry.use == :emergency or room.allows(entry.number))
+      and kept.all(other => can_both_stay(entry, other)) {
+    counts.push(most_kept(room, undecided[1..], kept + [entry], needs_digits))
+  }
+
+  if entry.use != :emergency {
+    counts.push(
+      most_kept(room, undecided[1..], kept, needs_digits or not entry.number.starts_with("*"))
+    )
+  }
+
+  counts.filter_map(count => count).max()
+}
+
+fn kept_by_program(room: Room, entries: [Entry]) -> Int? {
+  var files = samples.files("", reserved: room.reserved)
+  for at, entry in entries {
+    // This lists the village, even if it has no phone.
+    files.subscribers.add("V{entry.village},{entry.number},,,former\n")
+    start = "V{entry.village},{entry.number},Name"
+    match entry.use {
+      :phone => files.subscribers.add("{start},{at},\n")
+      :group => files.groups.add("{start},outside:1\n")
+      :local_code => files.services.add("{start},no,{entry.number}\n")
+      :balance | :voicemail => files.services.add("{start},no,feature:{entry.use.name}\n")
+      :emergency => files.services.add("{start},yes,outside:{at}\n")
+    }
+  }
+
+  merged = merging.make_plan(files) catch keeping.Impossible(_) { return none }
+  merged.positions().count(at => not merged.is_changed(at))
+}
+
+const pool = ["2", "3", "22", "23", "222", "232", "33", "91", "910", "*1", "*12", "#"]
+
+type Village = Int where 0 <= it < 4
+type Pick = Int where 0 <= it < 12
+type Picks = List<(Village, Pick, Use)> where it.size <= 8
+
+test "no other plan would keep more numbers" (picks: Picks, is_full: Bool) {
+  for room in Room.all {
+    var entries = List<Entry>()
+    for (village, pick, use) in picks {
+      if not entries.any(entry => entry.village == village and entry.number == pool[pick]) {
+        entries.push(Entry { village, number: pool[pick], use })
+      }
+    }
+
+    if is_full and room != :wide {
+      for number in room.open.words() { entries.push(Entry { village: 4, number, use: :phone }) }
+    }
+
+    expect kept_by_program(room, entries) == most_kept(room, entries, [], false)
+  }
+}
