@@ -37,9 +37,9 @@
 - A former number doesn't stop someone in another village from keeping the same number.
 - The village with the most changes gets the best prefix. A replacement only begins with 0 if its old
   number did, or if nothing else is free.
-- If something has to move, and the kept numbers leave no all-digit number free, one more moves to
-  make room. If reserved ranges and emergency codes leave none, the input is refused. Neither
-  happens if all that moves is codes such as *20 that can each change one digit.
+- If something has to move, and the kept numbers leave no all-digit number free, as few more as
+  possible move to make room. If reserved ranges and emergency codes leave none, the input is
+  refused. Neither happens if all that moves is codes such as *20 that can each change one digit.
 - CSV files may use commas, semicolons or tabs. Columns may be in any order, and others are ignored.
 - Mistakes are reported with their file and line: first all those in subscribers, then those in
   groups, services and ranges, and then those in references and forwards.

@@ -7,7 +7,8 @@ import ./samples
 // Two `balance` codes with one number can share it, and so can two of `voicemail` or `emergency`.
 type Use = phone | group | local_code | balance | voicemail | emergency
 
-data Entry { village: Int, number: Text, use: Use }
+// With `copies`, that many villages have the same code, and it stays or moves in all of them.
+data Entry { village: Int, number: Text, use: Use, copies: Size = 1 }
 
 // Everything that's all digits is reserved, unless it begins with one of the `open` numbers.
 table Room   | open: Str             | reserved: Str {
@@ -48,7 +49,11 @@ fn has_free_digits(room: Room, kept: [Entry]) -> Bool {
 // Returns none if there's no plan. A star code can always get another, since none is reserved here.
 fn most_kept(room: Room, undecided: [Entry], kept: [Entry], needs_digits: Bool) -> Int? {
   entry = undecided.first() else {
-    return if needs_digits and not has_free_digits(room, kept) { none } else { kept.size }
+    return if needs_digits and not has_free_digits(room, kept) {
+      none
+    } else {
+      kept.sum(entry => entry.copies)
+    }
   }
 
   var counts = List<Int?>()
@@ -68,7 +73,11 @@ fn most_kept(room: Room, undecided: [Entry], kept: [Entry], needs_digits: Bool) 
 
 fn kept_by_program(room: Room, entries: [Entry]) -> Int? {
   var files = samples.files("", reserved: room.reserved)
-  for at, entry in entries {
+  lines = entries.flat_map(entry => {
+    List.filled_by(entry.copies, nth => Entry { ..entry, village: entry.village + nth })
+  })
+
+  for at, entry in lines {
     // This lists the village, even if it has no phone.
     files.subscribers.add("V{entry.village},{entry.number},,,former\n")
     start = "V{entry.village},{entry.number},Name"
@@ -106,4 +115,25 @@ test "no other plan would keep more numbers" (picks: Picks, is_full: Bool) {
 
     expect kept_by_program(room, entries) == most_kept(room, entries, [], false)
   }
+}
+
+// Moving the shared code makes no room by itself, since the longer numbers then fill its place.
+test "nor would one where a code that many villages share competes with all that it begins" {
+  (code, other) = each(("2", "91"), ("91", "2"))
+  sharers = each(1, 2)
+  longer = List.filled_by(10, digit => "{code}{digit}").filter(number => number != "911")
+  var entries = List<Entry>()
+  for number in longer {
+    entries.push(Entry { village: 0, number, use: :balance, copies: sharers })
+  }
+
+  entries.push(Entry {
+    village: 0,
+    number: code,
+    use: :balance,
+    copies: longer.size * sharers + each(-1..=2),
+  })
+
+  entries.push(Entry { village: 0, number: other, use: :voicemail, copies: each(1..=3) })
+  expect kept_by_program(:around_911, entries) == most_kept(:around_911, entries, [], false)
 }

@@ -1,4 +1,5 @@
 // Decides who keeps their number, so that as few lines as possible have to change.
+import sorted { SortedSet }
 import ./networks { Kind, Networks }
 import ./numbers { Number, Reserved }
 import ./space { Space }
@@ -22,8 +23,9 @@ Impossible is Shown {
   }
 }
 
-// `margin` is how many more lines would have to change if this holder did.
-data Keeper { holder: Holder, margin: Int }
+// A contender's margin is how many more lines it keeps than the best choice among the numbers that
+// it begins, or 0. There's one for each contender, in their order.
+data Choice { keepers: List<Holder>, margins: List<Int> }
 
 pub fn decide(today: Networks, reserved: [Reserved]) -> Decision {
   holders = holders_of(today)
@@ -42,8 +44,8 @@ pub fn decide(today: Networks, reserved: [Reserved]) -> Decision {
 
   old_numbers = holders.map(holder => "{holder.number}") + today.former_numbers.map(n => "{n}")
   loop {
-    keepers = most_that_fit(contenders)
-    kept = keepers.map(keeper => keeper.holder) + copy emergencies
+    choice = most_that_fit(contenders)
+    kept = choice.keepers + copy emergencies
     kept_lines = Set.of(kept.map(holder => holder.lines[0]))
     movers = holders.filter(holder => not kept_lines.has(holder.lines[0]))
     left = Space(reserved, old_numbers, kept.map(holder => "{holder.number}"))
@@ -51,8 +53,8 @@ pub fn decide(today: Networks, reserved: [Reserved]) -> Decision {
 
     // The kept numbers fill the whole plan, so one has to go, and the replacements will begin with
     // it.
-    released = cheapest_to_release(keepers) else fail Impossible.no_room
-    contenders.retain(holder => holder.number != released)
+    released = cheapest_to_release(contenders, choice.margins) else fail Impossible.no_room
+    contenders.retain(holder => not released.starts_with(holder.number))
   }
 }
 
@@ -99,34 +101,42 @@ fn strongest_for_each_number(take holders: List<Holder>) -> List<Holder> {
 
 // Each number competes with the best choice among those that it begins, and wins a tie. They come
 // right after it in order, so going backward leaves them at the end of `keepers`.
-fn most_that_fit(contenders: [Holder]) -> List<Keeper> {
-  var keepers = List<Keeper>()
-  for holder in reverse contenders {
+fn most_that_fit(contenders: [Holder]) -> Choice {
+  var keepers = List<Holder>(), margins = List.filled(contenders.size, 0)
+  for at, holder in reverse contenders {
     var first_rival = keepers.size
-    while first_rival > 0 and keepers[first_rival - 1].holder.number.starts_with(holder.number) {
+    while first_rival > 0 and keepers[first_rival - 1].number.starts_with(holder.number) {
       first_rival -= 1
     }
 
-    margin = holder.lines.size - keepers[first_rival..].sum(rival => rival.holder.lines.size)
+    margin = holder.lines.size - keepers[first_rival..].sum(rival => rival.lines.size)
     if margin >= 0 {
       keepers.truncate(first_rival)
-      keepers.push(Keeper { holder, margin })
+      keepers.push(holder)
+      margins[at] = margin
     }
   }
 
-  keepers
+  Choice { keepers, margins }
 }
 
-// Of those that cost the same, it takes the shortest, which makes for the shortest replacements.
-fn cheapest_to_release(keepers: [Keeper]) -> Number? {
-  useful = keepers.filter(keeper => {
-    numbers.is_all_digits(keeper.holder.number)
-      and not numbers.handset_emergency_codes.any(code => keeper.holder.number.starts_with(code))
+// Freeing a number also rules out those that begin it, so it costs all of their margins. Of those
+// that cost the same, it takes the shortest, which makes for the shortest replacements.
+fn cheapest_to_release(contenders: [Holder], margins: [Int]) -> Number? {
+  var margin_of = Map<Text, Int>()
+  for at, holder in contenders { margin_of[holder.number] = margins[at] }
+  wanted = SortedSet.of(margin_of.keys() + numbers.handset_emergency_codes.map(code => "{code}"))
+  useful = contenders.filter(holder => {
+    numbers.is_all_digits(holder.number)
+      and not numbers.handset_emergency_codes.any(code => holder.number.starts_with(code))
+      and space.has_gap_under(holder.number, wanted)
   })
 
-  cheapest = try useful.max_by(keeper => {
-    (-keeper.margin, -keeper.holder.number.size, keeper.holder.rank())
+  cheapest = try useful.max_by(holder => {
+    var cost = 0
+    for size in 1..=holder.number.size { cost += margin_of.get(holder.number[..size]) else 0 }
+    (-cost, -holder.number.size, holder.rank())
   })
 
-  cheapest.holder.number
+  cheapest.number
 }

@@ -99,6 +99,18 @@ fn Space.is_dead_end(self, digits: Str) -> Bool {
 
 fn extensions(digits: Str) -> List<Text> { List.filled_by(10, digit => "{digits}{digit}") }
 
+// Returns true if digits can be added to `number` so that it clashes with none of the longer
+// numbers.
+pub fn has_gap_under(number: Str, among: SortedSet<Text>) -> Bool {
+  var untried = extensions(number)
+  while untried.pop() is some(digits) {
+    if not begins_any(digits, among) { return true }
+    if not among.has(digits) { untried.append(extensions(digits)) }
+  }
+
+  false
+}
+
 // Returns true if `keys` equals or begins one of the numbers.
 pub fn begins_any(keys: Str, among: SortedSet<Text>) -> Bool {
   among.iter().at_least(keys).first() is some(next) and next.starts_with(keys)
