@@ -48,6 +48,15 @@ fn save(folder: Path, documents: [Document]) {
 }
 
 fn run(options: Options) {
+  // All that's written is one folder, with the documents of an approved plan.
+  claim never uses files except [
+    io.read_text,
+    file_trees.save_tree_with,
+    file_trees.TreeWriter.add_file,
+  ]
+  claim save.calls.size <= 1
+  claim before save(_, saved) { last merging.documents returned made and made == saved }
+
   folder = options.input.path()
   merged = merging.make_plan(reading.Files.load(name => io.read_text("{folder}/{name}")))
   save(options.output.path(), merging.documents(merged, options.language))

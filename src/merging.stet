@@ -18,6 +18,10 @@ pub fn make_plan(files: Files) -> Plan {
 }
 
 pub fn documents(merged: Plan, language: Language) -> List<Document> {
+  claim result.first() is some(first)
+    and first.name == "exchange.csv"
+    and first.text == exchange.import_table(merged)
+
   var all: List<Document> = [
     Document { name: "exchange.csv", text: exchange.import_table(merged) },
     Document { name: "shortcuts.txt", text: shortcuts.page(merged, language) },
