@@ -98,19 +98,22 @@ const pool = ["2", "3", "22", "23", "222", "232", "33", "91", "910", "*1", "*12"
 
 type Village = Int where 0 <= it < 4
 type Pick = Int where 0 <= it < 12
-type Picks = List<(Village, Pick, Use)> where it.size <= 8
+type Copies = Size where 1 <= it <= 3
+type Picks = List<(Village, Pick, Use, Copies)> where it.size <= 8
 
 test "no other plan would keep more numbers" (picks: Picks, is_full: Bool) {
   for room in Room.all {
     var entries = List<Entry>()
-    for (village, pick, use) in picks {
+    for (slot, pick, use, wanted) in picks {
+      village = slot * 3 + 1
+      copies = if use is :balance | :voicemail { wanted } else { 1 }
       if not entries.any(entry => entry.village == village and entry.number == pool[pick]) {
-        entries.push(Entry { village, number: pool[pick], use })
+        entries.push(Entry { village, number: pool[pick], use, copies })
       }
     }
 
     if is_full and room != :wide {
-      for number in room.open.words() { entries.push(Entry { village: 4, number, use: :phone }) }
+      for number in room.open.words() { entries.push(Entry { village: 0, number, use: :phone }) }
     }
 
     expect kept_by_program(room, entries) == most_kept(room, entries, [], false)
