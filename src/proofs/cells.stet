@@ -18,8 +18,6 @@ proof fn row_is_added(writer: csv.Writer, before: [u8], table: [List<Text>], cel
   require csv.appends_row(writer.pending_text(), before, cells, writer)
   claim csv.is_written_table(writer.pending_text(), table + [cells], ',', false)
 
-  prove (table + [cells])[..table.size] == table
-
   csv.written_table_grows(writer.pending_text(), before, table + [cells], table.size, writer)
 }
 

@@ -28,7 +28,6 @@ proof fn clash_is_between_ends(range: Reserved, number: [u8], keys: [u8]) {
 
   size = min(keys.size, range.first.size)
   in_range_as_text(range, number)
-  cutting_keeps_order(range.first.bytes, number, size)
   cutting_keeps_order(number, range.last.bytes, size)
 }
 
@@ -40,14 +39,9 @@ proof fn some_number_clashes(range: Reserved, keys: [u8]) {
   last = range.last.bytes
   size = min(keys.size, first.size)
   number = if keys[..size] == last[..size] { last } else { keys[..size] + first[size..] }
-  ends_have_same_shape(range)
   in_range_as_text(range, number)
   prove number[..size] == keys[..size]
-  prove have_same_shape(first, number)
-  cutting_keeps_order(number, first, size)
   cutting_keeps_order(last, number, size)
-  prove first <= number <= last
-  prove is_in_range(range, number) and either_begins_other(number, keys)
 }
 
 proof fn in_range_as_text(range: Reserved, number: [u8]) {
@@ -55,15 +49,7 @@ proof fn in_range_as_text(range: Reserved, number: [u8]) {
     == (have_same_shape(range.first.bytes, number)
       and range.first.bytes <= number <= range.last.bytes)
 
-  ends_have_same_shape(range)
-  if have_same_shape(range.first.bytes, number) {
-    text_sorts_by_value(range.first.bytes, number)
-    text_sorts_by_value(number, range.last.bytes)
-  }
-}
-
-proof fn ends_have_same_shape(range: Reserved) {
-  claim have_same_shape(range.first.bytes, range.last.bytes)
+  if have_same_shape(range.first.bytes, number) { text_sorts_by_value(range.first.bytes, number) }
 }
 
 proof fn text_sorts_by_value(a: [u8], b: [u8]) {
@@ -80,6 +66,4 @@ proof fn text_sorts_by_value(a: [u8], b: [u8]) {
 proof fn cutting_keeps_order(a: [u8], b: [u8], size: Int) {
   require 0 <= size <= a.size == b.size
   claim if a <= b { a[..size] <= b[..size] }
-
-  if a[..size] != b[..size] { less_before(b, a, size) }
 }

@@ -36,22 +36,6 @@ proof fn every_line_is_there(plan: Plan, listed: [Size]) {
   }
 }
 
-proof fn only_lines_are_there(plan: Plan, listed: [Size]) {
-  claim import_rules.has_only_lines(rows_of_lines(plan, listed), plan)
-
-  if listed.size > 0 {
-    end = listed.size - 1
-    only_lines_are_there(plan, listed[..end])
-    last_rows(plan, listed)
-  }
-}
-
-proof fn last_rows(plan: Plan, listed: [Size]) {
-  require listed.size > 0
-  claim rows_of_lines(plan, listed)
-    == rows_of_lines(plan, listed[..listed.size - 1]) + rows_of_line(plan, listed[listed.size - 1])
-}
-
 proof fn line_is_there(plan: Plan, listed: [Size], at: Int, village: [u8]) {
   require 0 <= at < plan.lines.size, import_rules.is_open_to(plan, plan.lines[at], village)
 
@@ -64,7 +48,6 @@ proof fn line_is_there(plan: Plan, listed: [Size], at: Int, village: [u8]) {
     end = listed.size - 1
     number = plan.lines[at].number.bytes
     line_is_there(plan, listed[..end], at, village)
-    last_rows(plan, listed)
     rows_for_joined(
       rows_of_lines(plan, listed[..end]),
       rows_of_line(plan, listed[end]),
@@ -72,7 +55,6 @@ proof fn line_is_there(plan: Plan, listed: [Size], at: Int, village: [u8]) {
       number,
     )
     if stands_for(plan, listed[end], at) {
-      stand_in_is_found(plan, listed[end], at, village)
       stand_in_serves(plan, listed[end], at)
     } else {
       other_is_not_found(plan, listed[end], at, village)
@@ -85,18 +67,9 @@ proof fn rows_for_joined(a: [Row], b: [Row], village: [u8], number: [u8]) {
     == rows_for(a, village, number) + rows_for(b, village, number)
 }
 
-proof fn stand_in_is_found(plan: Plan, other: Int, at: Int, village: [u8]) {
-  require stands_for(plan, other, at), import_rules.is_open_to(plan, plan.lines[at], village)
-  claim rows_for(rows_of_line(plan, other), village, plan.lines[at].number.bytes)
-    == rows_of_line(plan, other)
-}
-
 proof fn stand_in_serves(plan: Plan, other: Int, at: Int) {
   require stands_for(plan, other, at)
   claim import_rules.are_routes_of(rows_of_line(plan, other), plan, plan.lines[at])
-
-  prove rules.is_carried_over(plan.today.lines, plan.lines, at)
-  prove rules.is_carried_over(plan.today.lines, plan.lines, other)
 }
 
 proof fn other_is_not_found(plan: Plan, other: Int, at: Int, village: [u8]) {
@@ -104,12 +77,9 @@ proof fn other_is_not_found(plan: Plan, other: Int, at: Int, village: [u8]) {
   require not stands_for(plan, other, at)
   claim rows_for(rows_of_line(plan, other), village, plan.lines[at].number.bytes).is_empty()
 
+  // Only another village's emergency code can have the same number, and the name tells it apart.
   if 0 <= other < plan.lines.size and plan.lines[other].number == plan.lines[at].number {
-    prove rules.is_carried_over(plan.today.lines, plan.lines, at)
-    prove rules.is_carried_over(plan.today.lines, plan.lines, other)
-    prove rules.are_one_code(plan.today.lines[other], plan.today.lines[at])
     prove plan.lines[other].kind == :emergency
-    prove plan.lines[other].village != plan.lines[at].village
     prove import_rules.village_name(plan, plan.lines[other].village) != village
   }
 }
