@@ -9,6 +9,8 @@
 - **What is a dialing shortcut?** We take it widely: any short code, group number or local number
   that people in a village dial today, and that won't reach the same place afterward.
 - **May a service code stay in a reserved range?** We say no. Only emergency codes may.
+- **May someone keep a number such as 91 or 1120?** We say yes, unless a village lists 911 or 112 or
+  a range reserves it. Only replacements always stay clear of those two.
 
 ## Rules that must always hold
 1. No number that I can dial equals or begins another.
@@ -30,9 +32,9 @@
   its own today, and then at least one of them changes.
 - Village names that differ only in case, accents or punctuation are one village. Each village has
   to appear in subscribers.csv.
-- Villages share a service code if it has the same outside or feature destinations in each. It counts
-  once for each village when numbers compete, moves as one, and is in the import once, under the
-  first village.
+- Villages share a service code if it has the same outside or feature destinations in each, in the
+  same order. It counts once for each village when numbers compete, moves as one, and is in the
+  import once, under the first village.
 - Between a short number and a single longer one that it begins, the short one stays.
 - A former number doesn't stop someone in another village from keeping the same number.
 - The village with the most changes gets the best prefix. A replacement only begins with 0 if its old

@@ -55,17 +55,33 @@ Yaviche's 2101 becomes 42101. Where no such short prefix is free, and for codes 
 digit changes instead. If that isn't possible either, a longer prefix is used.
 
 ## How sure it is
-**Proved,** for every plan that's accepted (src/plan.stet): each forward, ring group and code reaches
-the same phones as before, by the same steps, however long the chain is.
+**Proved,** of the text of exchange.csv, for every plan that's accepted (src/import_rules.stet):
+- A call to a new number goes the same way as one to the old number does today, and ends at the same
+  phone, however many forwards and groups it passes. That's so from any village, or for an emergency
+  code, from its own. It covers a shared service code, though the file has it only once.
+- The file is valid CSV, and each row is a route of one of the plan's lines, so the rules below are
+  true of its numbers too.
 
 **Checked on every run,** before anything is written. It's proved that no plan gets past the check
-unless these hold:
+unless these hold (src/plan.stet):
 - No number equals or begins another, except that villages may share an emergency code, or a service
   code that does the same for all of them.
 - No emergency code changes.
 - No replacement equals or begins a current or former number that the input lists, in any village.
-- Only emergency codes are in reserved ranges. Whether a number is in a range is only tested.
+- No replacement equals, begins or begins with 911 or 112, whether or not a village lists them.
+- Only an emergency code equals, begins or begins with a number in a reserved range.
 
-**Only tested:** reading the input, turning the plan into files, that a plan is found, that it keeps
-as many numbers as possible, and that a crash or a full disk leaves a whole output folder or none.
-Merging 100,000 subscribers takes under a second. The import hasn't been tried on a real exchange.
+**Where the proofs stop.** They start from the networks as they were read, and end where the text is
+handed over to be saved. They suppose an exchange that routes as "What it writes" says, and the
+import hasn't been tried on a real one. They don't say that a run finishes, or finds a plan.
+
+**Only tested:**
+- Reading the input, and finding a plan if there is one.
+- That no more numbers change than have to. Small cases are compared with trying every choice, with
+  shared codes, emergency codes, reserved ranges and full plans. That leaves out a plan whose star
+  codes run out as well as its digits, where a number may move that a cleverer search would keep.
+- The directories and shortcuts.txt. On generated networks, each name, number and "who answers" is
+  held against the input and the import.
+- The counts and warnings that are printed.
+- That a crash or a full disk leaves a whole output folder or none, and that no file is overwritten.
+- That 100,000 subscribers can be merged. Timed by hand, it takes under a second.
