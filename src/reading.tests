@@ -109,3 +109,14 @@ test "a reference has to lead to a number that's in service in its own village" 
 
 expect problems_in(samples.files("A,21,Luz\u{1b}[2J,1,"))
   == ["subscribers.csv:2: the name column has a control character"]
+
+test "a stray quote that would swallow the rows up to the next one is refused" {
+  message =
+    "a quoted cell seems to hold the next row: remove the stray quote, or the cell's line breaks"
+  dittos = "A,066,Police,yes,22\nA,911,\",yes,21\nB,911,\",yes,21"
+  expect problems_in(samples.files(two_villages, services: dittos)) == ["services.csv:3: {message}"]
+  expect problems_in(samples.files(two_villages, reserved: "7,7,Later\n8,8,\"\n2,2,\""))
+    == ["reserved.csv:3: {message}"]
+  expect problems_in(samples.files("A,21,\"Luz,1,\nA,22,Juan,2,\nA,23,Ana\",3,"))
+    == ["subscribers.csv:2: {message}"]
+}
