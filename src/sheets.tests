@@ -1,0 +1,42 @@
+// The lines of the rows that were passed on, and of the problems.
+data Outcome { rows: List<Size>, problems: List<Size> }
+
+fn read_lines(text: Str) -> Outcome {
+  var rows = List<Size>()
+  problems = read_rows("test.csv", text, ["a", "b"], row => rows.push(row.line))
+  Outcome { rows, problems: problems.map(problem => problem.line) }
+}
+
+table Separator | text: Str {
+  comma         | ","
+  semicolon     | ";"
+  tab           | "\t"
+}
+
+table Typo | cell: Str {
+  ditto    | "\""
+  opens    | "\"x"
+  closes   | "x\""
+}
+
+// A cell of a table with three columns and four lines. The header's first two are left alone.
+type Place = Int where 2 <= it < 12
+type Typos = List<(Place, Typo)> where it.size <= 4
+
+test "each row is read or the file is refused, wherever quotes are typed" (
+  typos: Typos,
+  separator: Separator,
+) {
+  var cells: List<Text> = ["a", "b"] + List.filled(10, "x")
+  for (place, typo) in typos { cells[place] = typo.cell }
+  outcome = read_lines(cells.chunks(3).map(row => row.join(separator.text)).join("\n"))
+  expect outcome.rows == [2, 3, 4] or not outcome.problems.is_empty()
+}
+
+test "a cell may have line breaks and separators, in any column" {
+  between = each(Separator.all).text
+  var cells: List<Text> = ["x", "x", "x"]
+  cells[each(0..3)] = "\"one{between} two\nthree\""
+  expect read_lines("a{between}b{between}c\n{cells.join(between)}\n")
+    == Outcome { rows: [2], problems: [] }
+}
