@@ -43,5 +43,7 @@
   possible move to make room. If reserved ranges and emergency codes leave none, the input is
   refused. Neither happens if all that moves is codes such as *20 that can each change one digit.
 - CSV files may use commas, semicolons or tabs. Columns may be in any order, and others are ignored.
+- A quoted cell may have line breaks. But its row is refused if two of its lines each have enough
+  separators to be a whole row, since that's what a pair of stray quotes looks like.
 - Mistakes are reported with their file and line: first all those in subscribers, then those in
   groups, services and ranges, and then those in references and forwards.

@@ -42,7 +42,14 @@ pub fn read_rows(
 ) -> List<Problem> {
   var problems = List<Problem>()
   {
-    var reader = csv.named_reader(text, csv.guess_separator(text))
+    separator = csv.guess_separator(text)
+    var reader = csv.named_reader(text, separator)
+
+    // A stray quote here would change the header's own width, so go by the columns that it needs.
+    if holds_several_rows(reader.names, separator, columns.size) {
+      return [Problem { file, line: 1, message: stray_quote }]
+    }
+
     reader.rename_columns(name => unicode.trim(name).lower_ascii())
     for column in columns {
       if not reader.names.has(column) {
@@ -54,7 +61,13 @@ pub fn read_rows(
 
     while reader.next() {
       if reader.row.all(cell => cell.is_blank()) { continue }
-      accept(current_row(reader)) catch bad {
+      {
+        if holds_several_rows(reader.row, separator, reader.names.size) {
+          fail BadRow { message: stray_quote }
+        }
+
+        accept(current_row(reader))
+      } catch bad {
         problems.push(Problem { file, line: reader.line, message: bad.message })
       }
     }
@@ -63,6 +76,16 @@ pub fn read_rows(
   }
 
   problems
+}
+
+const stray_quote =
+  "a quoted cell seems to hold the next row: remove the stray quote, or the cell's line breaks"
+
+// Two stray quotes, such as ditto marks, make one valid cell of all that's between them. What gives
+// them away is that more than one of the row's lines has enough separators for `width` cells.
+fn holds_several_rows(cells: [Text], separator: csv.Separator, width: Size) -> Bool {
+  between = "{Char(separator)}"
+  cells.join(between).lines().count(line => line.count(between) >= width - 1) > 1
 }
 
 fn current_row(reader: csv.Reader) -> Row {

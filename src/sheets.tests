@@ -40,3 +40,5 @@ test "a cell may have line breaks and separators, in any column" {
   expect read_lines("a{between}b{between}c\n{cells.join(between)}\n")
     == Outcome { rows: [2], problems: [] }
 }
+
+expect read_lines("a,b,\"\nx,x,x\nx,\",x") == Outcome { rows: [], problems: [1] }
