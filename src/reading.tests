@@ -120,3 +120,9 @@ test "a stray quote that would swallow the rows up to the next one is refused" {
   expect problems_in(samples.files("A,21,\"Luz,1,\nA,22,Juan,2,\nA,23,Ana\",3,"))
     == ["subscribers.csv:2: {message}"]
 }
+
+test "a village is still one village if its punctuation is left out" {
+  (first, second) = each(("Ya'a", "Yaa"), ("S.J. Yaee", "SJ Yaee"), ("Yaꞌa", "Ya'a"))
+  found = read(samples.files("{first},21,Luz,1,\n{second},22,Juan,2,")).networks
+  expect found.villages.map(village => village.name) == [first]
+}
