@@ -30,8 +30,9 @@
 - Only a phone or a group can be forwarded, and only once for each condition.
 - A village has each number once, and a sim has one number. A village's number may begin another of
   its own today, and then at least one of them changes.
-- Village names that differ only in case, accents or punctuation are one village. Each village has
-  to appear in subscribers.csv.
+- Village names that differ only in case, accents, spaces or punctuation are one village, except
+  that 1-2 isn't 12. A saltillo (ꞌ) counts as an apostrophe. Each village has to appear in
+  subscribers.csv.
 - Villages share a service code if it has the same outside or feature destinations in each, in the
   same order. It counts once for each village when numbers compete, moves as one, and is in the
   import once, under the first village.

@@ -29,7 +29,7 @@ pub fn documents(merged: Plan, language: Language) -> List<Document> {
   for at, lines in merged.by_village() {
     village = merged.today.villages[at]
     text = directories.page(merged, village.name, lines, language)
-    all.push(Document { name: "directory-{village.key}.txt", text })
+    all.push(Document { name: "directory-{village.slug()}.txt", text })
   }
 
   all

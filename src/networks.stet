@@ -4,7 +4,7 @@ import unicode
 import ./numbers { Number }
 import ./rules
 
-// Spellings that have the same key are one village. The key also names its directory's file.
+// Spellings that have the same key are one village.
 pub data Village { name: Text, key: Text }
 
 // When lines want the same number, the kind that's listed first keeps it.
@@ -53,15 +53,32 @@ pub type Networks {
 
 pub fn Networks.new() -> Networks { Networks {} }
 
-// Returns the name in lower case and without accents, with dashes between its words.
-pub fn village_key(name: Str) -> Text {
+// Returns the name's words, in lower case and without accents.
+fn name_words(name: Str) -> List<Text> {
   var spaced = ""
-  for char in text_search.fold(name).chars {
-    spaced.push_char(if unicode.is_letter(char) or char.is_digit() { char } else { ' ' })
+  for char in text_search.fold(unicode.lower(name)).chars {
+    // Unicode counts these as letters, but they look like an apostrophe and are often typed as one.
+    is_glottal_stop = char is 'ꞌ' | 'ʻ'
+    is_kept = (unicode.is_letter(char) and not is_glottal_stop) or char.is_digit()
+    spaced.push_char(if is_kept { char } else { ' ' })
   }
 
-  spaced.words().list().join("-")
+  spaced.words().map(word => "{word}")
 }
+
+// Runs the name's words together, except for two numbers, since 1-2 isn't 12.
+pub fn village_key(name: Str) -> Text {
+  var key = ""
+  for word in name_words(name) {
+    if key.bytes.last() is some('0'..='9') and word[0].is_digit() { key.push('-') }
+    key.add(word)
+  }
+
+  key
+}
+
+// The name as it goes in a file's name. No two villages have the same, since they'd have one key.
+pub fn Village.slug(self) -> Text { name_words(@name).join("-") }
 
 pub fn Networks.find_village(self, name: Str) -> Size? {
   key = village_key(name)
@@ -100,5 +117,6 @@ pub fn Networks.add_route(edit self, at: Size, take route: Route) {
 
 pub fn Networks.add_former_number(edit self, take number: Number) { @former_numbers.push(number) }
 
-expect village_key("  Santa María  YAVICHE ") == "santa-maria-yaviche"
-expect village_key("../San Juan (2ª)") == "san-juan-2ª"
+expect village_key("  Santa María  YAVICHE ") == "santamariayaviche"
+expect Village { name: "  Santa María  YAVICHE ", key: "" }.slug() == "santa-maria-yaviche"
+expect Village { name: "../San Juan (2ª)", key: "" }.slug() == "san-juan-2ª"
