@@ -126,3 +126,11 @@ test "a village is still one village if its punctuation is left out" {
   found = read(samples.files("{first},21,Luz,1,\n{second},22,Juan,2,")).networks
   expect found.villages.map(village => village.name) == [first]
 }
+
+test "a row with a cell missing doesn't hide the mistakes below it, and a blank line isn't one" {
+  expect problems_in(samples.files("A,21,Luz,1\n \nA,2x,Juan,2,\n,,\nA,23,Cruz, Ana,3,")) == [
+    "subscribers.csv:2: a row has a different number of cells than the header",
+    "subscribers.csv:4: \"2x\" can't be dialed: use 0-9, * and #",
+    "subscribers.csv:6: a row has a different number of cells than the header",
+  ]
+}
