@@ -3,7 +3,11 @@ data Outcome { rows: List<Size>, problems: List<Size> }
 
 fn read_lines(text: Str) -> Outcome {
   var rows = List<Size>()
-  problems = read_rows("test.csv", text, ["a", "b"], row => rows.push(row.line))
+  problems = read_rows("test.csv", text, ["a", "b"], row => {
+    _ = row.filled_cell("a")
+    rows.push(row.line)
+  })
+
   Outcome { rows, problems: problems.map(problem => problem.line) }
 }
 
@@ -42,3 +46,29 @@ test "a cell may have line breaks and separators, in any column" {
 }
 
 expect read_lines("a,b,\"\nx,x,x\nx,\",x") == Outcome { rows: [], problems: [1] }
+
+table Shape | text: Str {
+  good      | "x,x,x"
+  bad       | ",x,x"
+  short     | "x,x"
+  long      | "x,x,x,x"
+  empty     | ""
+  spaces    | " "
+  commas    | ",,"
+  ragged    | " ,"
+}
+
+test "each row is read, reported or skipped as blank, whatever the others are" (
+  shapes: List<Shape>,
+) {
+  var expected = Outcome { rows: [], problems: [] }
+  for at, shape in shapes {
+    match shape {
+      :good => expected.rows.push(at + 2)
+      :bad | :short | :long => expected.problems.push(at + 2)
+      :empty | :spaces | :commas | :ragged => {}
+    }
+  }
+
+  expect read_lines("a,b,c\n" + shapes.map(shape => shape.text).join("\n")) == expected
+}
