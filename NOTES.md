@@ -47,4 +47,5 @@
 - A quoted cell may have line breaks. But its row is refused if two of its lines each have enough
   separators to be a whole row, since that's what a pair of stray quotes looks like.
 - Mistakes are reported with their file and line: first all those in subscribers, then those in
-  groups, services and ranges, and then those in references and forwards.
+  groups, services and ranges, and then those in references and forwards. A misplaced quote or a
+  lone CR hides the rest of its file's. Blank rows are skipped.

@@ -33,41 +33,32 @@ pub fn Row.number(self, column: Str) -> Number {
 }
 
 // Passes each row to `accept`, and returns the problems. It goes on after a bad row, so that one
-// run shows all there is to mend.
+// run shows all there is to mend. It can't after invalid CSV, where it can't tell the rows apart.
 pub fn read_rows(
   file: Str,
   text: Str,
   columns: [Str],
   accept: fn(Row) fails BadRow,
 ) -> List<Problem> {
-  var problems = List<Problem>()
+  separator = csv.guess_separator(text)
+  var reader = csv.reader(text, separator), problems = List<Problem>()
   {
-    separator = csv.guess_separator(text)
-    var reader = csv.named_reader(text, separator)
+    header: List<Text> = if next_filled(edit reader) { copy reader.row } else { [] }
+    names = header.map(name => unicode.trim(name).lower_ascii())
 
     // A stray quote here would change the header's own width, so go by the columns that it needs.
-    if holds_several_rows(reader.names, separator, columns.size) {
-      return [Problem { file, line: 1, message: stray_quote }]
+    mistakes: List<Text> = if holds_several_rows(header, separator, columns.size) {
+      [stray_quote]
+    } else {
+      header_mistakes(names, columns)
     }
 
-    reader.rename_columns(name => unicode.trim(name).lower_ascii())
-    for column in columns {
-      if not reader.names.has(column) {
-        problems.push(Problem { file, line: 1, message: "there's no column named {column}" })
-      }
+    if not mistakes.is_empty() {
+      return mistakes.map(message => Problem { file, line: reader.line, message })
     }
 
-    if not problems.is_empty() { return problems }
-
-    while reader.next() {
-      if reader.row.all(cell => cell.is_blank()) { continue }
-      {
-        if holds_several_rows(reader.row, separator, reader.names.size) {
-          fail BadRow { message: stray_quote }
-        }
-
-        accept(current_row(reader))
-      } catch bad {
+    while next_filled(edit reader) {
+      accept(current_row(reader, separator, names)) catch bad {
         problems.push(Problem { file, line: reader.line, message: bad.message })
       }
     }
@@ -76,6 +67,23 @@ pub fn read_rows(
   }
 
   problems
+}
+
+// Moves to the next row that isn't blank, or returns false if there's none.
+fn next_filled(edit reader: csv.Reader) -> Bool {
+  while reader.next() {
+    if not reader.row.all(cell => cell.is_blank()) { return true }
+  }
+
+  false
+}
+
+fn header_mistakes(names: [Text], columns: [Str]) -> List<Text> {
+  if names.any(name => not name.is_empty() and names.count(other => other == name) > 1) {
+    return ["two columns have the same name"]
+  }
+
+  columns.filter(column => not names.has(column)).map(column => "there's no column named {column}")
 }
 
 const stray_quote =
@@ -88,9 +96,14 @@ fn holds_several_rows(cells: [Text], separator: csv.Separator, width: Size) -> B
   cells.join(between).lines().count(line => line.count(between) >= width - 1) > 1
 }
 
-fn current_row(reader: csv.Reader) -> Row {
+fn current_row(reader: csv.Reader, separator: csv.Separator, names: [Text]) -> Row {
+  if holds_several_rows(reader.row, separator, names.size) { fail BadRow { message: stray_quote } }
+  if reader.row.size != names.size {
+    fail BadRow { message: "a row has a different number of cells than the header" }
+  }
+
   var cells = Map<Text, Text>()
-  for at, column in reader.names {
+  for at, column in names {
     // A line break in a cell is only there for the spreadsheet's layout.
     cells[column] = unicode.trim(reader.row[at]).words().list().join(" ")
   }

@@ -72,3 +72,7 @@ test "each row is read, reported or skipped as blank, whatever the others are" (
 
   expect read_lines("a,b,c\n" + shapes.map(shape => shape.text).join("\n")) == expected
 }
+
+expect read_lines(",,\n\na,b,c\nx,x,x") == Outcome { rows: [4], problems: [] }
+expect read_lines(",,\n\na,c\nx,x") == Outcome { rows: [], problems: [3] }
+expect read_lines("") == Outcome { rows: [], problems: [1, 1] }
