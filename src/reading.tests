@@ -134,3 +134,12 @@ test "a row with a cell missing doesn't hide the mistakes below it, and a blank 
     "subscribers.csv:6: a row has a different number of cells than the header",
   ]
 }
+
+test "columns that are ignored may have the same name, but not those that are read" {
+  notes = "village,number,Notes,name,sim,notes\nA,21,x,Luz,1,y"
+  expect problems_in(Files { ..samples.files(""), subscribers: notes }) == []
+
+  statuses = "village,number,name,sim,status,Status\nA,21,Luz,1,,former"
+  expect problems_in(Files { ..samples.files(""), subscribers: statuses })
+    == ["subscribers.csv:1: two columns are named status"]
+}
