@@ -143,3 +143,42 @@ test "columns that are ignored may have the same name, but not those that are re
   expect problems_in(Files { ..samples.files(""), subscribers: statuses })
     == ["subscribers.csv:1: two columns are named status"]
 }
+
+const headings = ["notes", "Notes", "", "paid", "village", "to", "status", "purpose"]
+
+type Extras = List<(u8, Bool)> where it.size <= 4
+
+test "extra columns change nothing, unless one repeats a column that's read" (
+  extras: Extras,
+  sheet: Sheet,
+) {
+  plain = samples.files(
+    two_villages,
+    groups: "A,30,Clinic,21 22",
+    services: "A,911,Help,yes,30",
+    forwards: "A,21,busy,22",
+    reserved: "0,0,Outside",
+  )
+  texts = [plain.subscribers, plain.groups, plain.services, plain.forwards, plain.reserved]
+  var lines = texts[Int(sheet)].lines().map(line => "{line}"), is_repeat = false
+  own_columns = texts[Int(sheet)].lines()[0].split(',').list()
+  for (pick, is_first) in extras {
+    heading = headings[Int(pick) % headings.size]
+    if own_columns.has(heading) { is_repeat = true }
+    for at in 0..lines.size {
+      cell = if at == 0 { heading } else { "x" }
+      lines[at] = if is_first { "{cell},{lines[at]}" } else { "{lines[at]},{cell}" }
+    }
+  }
+
+  wider = Files.load(file => {
+    at = Sheet.all.find_where(other => other.file == file) else panic("it's one of the sheets")
+    if at == Int(sheet) { lines.join("\n") } else { texts[at] }
+  })
+
+  if is_repeat {
+    expect read(wider) fails InvalidInput { .. }
+  } else {
+    expect read(wider) == read(plain)
+  }
+}
