@@ -1,7 +1,7 @@
 // Turns the input files into Networks, or says what's wrong with them.
 import ./networks { Kind, Line, Networks, Route, Target, When }
 import ./numbers { Number, Reserved }
-import ./sheets { BadRow, Problem, Row }
+import ./sheets { BadRow, Columns, Problem, Row }
 
 // The text of each input file.
 pub data Files { subscribers: Text, groups: Text, services: Text, forwards: Text, reserved: Text }
@@ -21,12 +21,12 @@ type Reader {
   sim_lines: Map<Text, Size> = Map(),
 }
 
-table Sheet   | file: Str         | columns: Str {
-  subscribers | "subscribers.csv" | "village number name sim"
-  groups      | "groups.csv"      | "village number name members"
-  services    | "services.csv"    | "village code name emergency to"
-  forwards    | "forwards.csv"    | "village from when to"
-  reserved    | "reserved.csv"    | "first last purpose"
+table Sheet   | file: Str         | needed: Str                      | optional: Str {
+  subscribers | "subscribers.csv" | "village number name sim"        | "status"
+  groups      | "groups.csv"      | "village number name members"    | ""
+  services    | "services.csv"    | "village code name emergency to" | ""
+  forwards    | "forwards.csv"    | "village from when to"           | ""
+  reserved    | "reserved.csv"    | "first last purpose"             | ""
 }
 
 // `text_of` returns what's in the file with that name.
@@ -58,7 +58,8 @@ pub fn read(files: Files) -> Input {
 }
 
 fn Sheet.read(self, text: Str, accept: fn(Row) fails BadRow) -> List<Problem> {
-  sheets.read_rows(@file, text, @columns.words().list(), accept)
+  columns = Columns { needed: @needed.words().list(), optional: @optional.words().list() }
+  sheets.read_rows(@file, text, columns, accept)
 }
 
 fn refuse_any(take problems: List<Problem>) {

@@ -12,6 +12,9 @@ Problem is Shown {
 // The failure for a row that can't be accepted.
 pub data BadRow { message: Text }
 
+// The columns that are read. A file may have others, which are ignored.
+pub data Columns { needed: List<Str>, optional: List<Str> = [] }
+
 pub type Row { pub readonly line: Size, cells: Map<Text, Text> }
 
 // Returns the cell in a column. An optional column that the file leaves out is empty.
@@ -37,7 +40,7 @@ pub fn Row.number(self, column: Str) -> Number {
 pub fn read_rows(
   file: Str,
   text: Str,
-  columns: [Str],
+  columns: Columns,
   accept: fn(Row) fails BadRow,
 ) -> List<Problem> {
   separator = csv.guess_separator(text)
@@ -47,7 +50,7 @@ pub fn read_rows(
     names = header.map(name => unicode.trim(name).lower_ascii())
 
     // A stray quote here would change the header's own width, so go by the columns that it needs.
-    mistakes: List<Text> = if holds_several_rows(header, separator, columns.size) {
+    mistakes: List<Text> = if holds_several_rows(header, separator, columns.needed.size) {
       [stray_quote]
     } else {
       header_mistakes(names, columns)
@@ -78,12 +81,17 @@ fn next_filled(edit reader: csv.Reader) -> Bool {
   false
 }
 
-fn header_mistakes(names: [Text], columns: [Str]) -> List<Text> {
-  if names.any(name => not name.is_empty() and names.count(other => other == name) > 1) {
-    return ["two columns have the same name"]
+fn header_mistakes(names: [Text], columns: Columns) -> List<Text> {
+  var mistakes = List<Text>()
+  for column in columns.needed + columns.optional {
+    count = names.count(name => name == column)
+    if count > 1 { mistakes.push("two columns are named {column}") }
+    if count == 0 and columns.needed.has(column) {
+      mistakes.push("there's no column named {column}")
+    }
   }
 
-  columns.filter(column => not names.has(column)).map(column => "there's no column named {column}")
+  mistakes
 }
 
 const stray_quote =

@@ -3,7 +3,7 @@ data Outcome { rows: List<Size>, problems: List<Size> }
 
 fn read_lines(text: Str) -> Outcome {
   var rows = List<Size>()
-  problems = read_rows("test.csv", text, ["a", "b"], row => {
+  problems = read_rows("test.csv", text, Columns { needed: ["a", "b"] }, row => {
     _ = row.filled_cell("a")
     rows.push(row.line)
   })
