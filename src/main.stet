@@ -56,6 +56,9 @@ fn run(options: Options) {
   ]
   claim save.calls.size <= 1
   claim before save(_, saved) { last merging.documents returned made and made == saved }
+  claim before merging.documents(shown, _) {
+    last merging.make_plan returned made and identical(made, shown)
+  }
 
   folder = options.input.path()
   merged = merging.make_plan(reading.Files.load(name => io.read_text("{folder}/{name}")))
