@@ -11,6 +11,13 @@
 - **May a service code stay in a reserved range?** We say no. Only emergency codes may.
 - **May someone keep a number such as 91 or 1120?** We say yes, unless a village lists 911 or 112 or
   a range reserves it. Only replacements always stay clear of those two.
+- **May a replacement be a code that handsets keep for themselves?** Today it may: *11# can become
+  *21#, which a GSM handset takes for its call-forwarding command and doesn't dial. For now, put
+  each such code in reserved.csv, as in `*21,*21`. The alternative is a built-in list, as for 911.
+- **Is it worth searching harder when star codes run out too?** We say no. Each code takes the first
+  free one that's a digit away, which may be the only one that a later code could have. If every
+  all-digit number is taken or reserved as well, a phone then moves that needn't, or the input is
+  refused. That's the one known exception to rule 6.
 
 ## Rules that must always hold
 1. No number that I can dial equals or begins another.
@@ -38,14 +45,19 @@
   import once, under the first village.
 - Between a short number and a single longer one that it begins, the short one stays.
 - A former number doesn't stop someone in another village from keeping the same number.
-- The village with the most changes gets the best prefix. A replacement only begins with 0 if its old
-  number did, or if nothing else is free.
+- The village with the most numbers to put behind one prefix gets the best one. A replacement only
+  begins with 0 if its old number did, or if nothing else is free.
+- The prefixes are set aside before any phone has one digit changed. So if 299 is the last free
+  number, 209 becomes 299209 and not 299.
 - If something has to move, and the kept numbers leave no all-digit number free, as few more as
   possible move to make room. If reserved ranges and emergency codes leave none, the input is
-  refused. Neither happens if all that moves is codes such as *20 that can each change one digit.
+  refused. Neither happens if all that moves is codes such as *20, and each in turn finds a free
+  code that's one digit away.
 - CSV files may use commas, semicolons or tabs. Columns may be in any order, and others are ignored.
 - A quoted cell may have line breaks. But its row is refused if two of its lines each have enough
   separators to be a whole row, since that's what a pair of stray quotes looks like.
+- The output folder can't be `.` or a link, and the folder that holds it has to exist. An input file
+  can't be a link that leads out of the input folder.
 - Mistakes are reported with their file and line: first all those in subscribers, then those in
-  groups, services and ranges, and then those in references and forwards. A misplaced quote or a
-  lone CR hides the rest of its file's. Blank rows are skipped.
+  groups, services and ranges, and then those in references and forwards. Reading a file stops at
+  invalid CSV, such as a quote that isn't closed. Blank rows are skipped.

@@ -52,7 +52,7 @@ number gives way if that lets more of the numbers that it begins stay.
 
 A replacement is usually the old number behind one or two digits that the whole village shares, so
 Yaviche's 2101 becomes 42101. Where no such short prefix is free, and for codes such as *20, one
-digit changes instead. If that isn't possible either, a longer prefix is used.
+digit changes instead. If no such number is left either, a longer prefix is used.
 
 ## How sure it is
 **Proved,** of the text of exchange.csv, for every plan that's accepted (src/import_rules.stet):
@@ -71,15 +71,16 @@ unless these hold (src/plan.stet):
 - No replacement equals, begins or begins with 911 or 112, whether or not a village lists them.
 - Only an emergency code equals, begins or begins with a number in a reserved range.
 
-**Where the proofs stop.** They start from the networks as they were read, and end where the text is
-handed over to be saved. They suppose an exchange that routes as "What it writes" says, and the
-import hasn't been tried on a real one. They don't say that a run finishes, or finds a plan.
+**Where the proofs stop.** They start from the networks and ranges as they were read, and end where
+the text is handed over to be saved. They suppose an exchange that routes as "What it writes" says,
+and the import hasn't been tried on a real one. They don't say that a run finishes, or finds a plan.
 
 **Only tested:**
-- Reading the input, and finding a plan if there is one.
+- Reading the input, including which spellings are one village, and finding a plan if there is one.
 - That no more numbers change than have to. Small cases are compared with trying every choice, with
   shared codes, emergency codes, reserved ranges and full plans. That leaves out a plan whose star
-  codes run out as well as its digits, where a number may move that a cleverer search would keep.
+  codes run out as well as its digits, where a cleverer search might keep one more number, or find
+  a plan for an input that's refused.
 - The directories and shortcuts.txt. On generated networks, each name, number and "who answers" is
   held against the input and the import.
 - The counts and warnings that are printed.
