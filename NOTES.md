@@ -1,23 +1,11 @@
 # Notes
 
 ## Open questions
-- **Which exchange is it?** The spec names none, so the import is a plain CSV table of routes. A
-  real exchange may need it converted.
-- **What if villages send one emergency code to different places?** It can't change, and it mustn't
-  ring another village's clinic. So it stays one dialable number, which the exchange routes by the
-  caller's village. A village that didn't have the code doesn't get it, and the command warns.
-- **What is a dialing shortcut?** We take it widely: any short code, group number or local number
-  that people in a village dial today, and that won't reach the same place afterward.
-- **May a service code stay in a reserved range?** We say no. Only emergency codes may.
 - **May someone keep a number such as 91 or 1120?** We say yes, unless a village lists 911 or 112 or
   a range reserves it. Only replacements always stay clear of those two.
 - **May a replacement be a code that handsets keep for themselves?** Today it may: *11# can become
   *21#, which a GSM handset takes for its call-forwarding command and doesn't dial. For now, put
   each such code in reserved.csv, as in `*21,*21`. The alternative is a built-in list, as for 911.
-- **Is it worth searching harder when star codes run out too?** We say no. Each code takes the first
-  free one that's a digit away, which may be the only one that a later code could have. If every
-  all-digit number is taken or reserved as well, a phone then moves that needn't, or the input is
-  refused. That's the one known exception to rule 6.
 
 ## Rules that must always hold
 1. No number that I can dial equals or begins another.
@@ -25,10 +13,24 @@
 3. Every forward, ring group and short code reaches the same phones as before.
 4. My replacement number never used to belong to somebody else, in any village.
 5. Nobody has a number in a reserved range, unless it's an emergency code.
-6. No more numbers change than have to, and every one that does is on the list.
+6. No more numbers change than have to, and every one that does is on the list. The one known
+   exception is when star codes run out, as decided below.
 7. I get the whole plan or none of it, and no file of mine is overwritten.
 
 ## Other rules
+The owner has decided these:
+- The import is a plain CSV table.
+- An emergency code is one dialable number, which the exchange routes by the caller's village. A
+  village that lacks one doesn't get it, and the command warns.
+- A shortcut is anything that's dialed today and won't reach the same place afterward.
+- A service code in a reserved range moves.
+- There's no harder search when star codes run out as well as digits. Each code takes the first free
+  one that's a digit away, which may be the only one that a later code could have. A phone then
+  moves that needn't, or the input is refused.
+- The prefixes are set aside before any phone has one digit changed. So if 299 is the last free
+  number, 209 becomes 299209 and not 299.
+
+The rest are our own choices:
 - If one emergency code begins another, the input is refused, since neither may change.
 - 911 and 112 are refused as anything but emergency codes, and no replacement equals, begins or
   begins with either, since handsets treat them as emergency calls.
@@ -47,8 +49,6 @@
 - A former number doesn't stop someone in another village from keeping the same number.
 - The village with the most numbers to put behind one prefix gets the best one. A replacement only
   begins with 0 if its old number did, or if nothing else is free.
-- The prefixes are set aside before any phone has one digit changed. So if 299 is the last free
-  number, 209 becomes 299209 and not 299.
 - If something has to move, and the kept numbers leave no all-digit number free, as few more as
   possible move to make room. If reserved ranges and emergency codes leave none, the input is
   refused. Neither happens if all that moves is codes such as *20, and each in turn finds a free
