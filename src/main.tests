@@ -1,7 +1,9 @@
-// These tests run the real main on a simulated machine, with the example in the folder in/.
+// These tests run the real main on a simulated machine, with its input in the folder in/.
+import csv
 import server/scenarios {
   CommandResult, check_all_or_nothing, check_concurrent, read_file, run_command, write_file,
 }
+import ./samples { files, phones }
 
 const example = embed "../example/"
 
@@ -10,6 +12,23 @@ fn with_tool(scene: fn()) {
     for (name, contents) in example { write_file("in/{name}", contents) }
     scene()
   })
+}
+
+fn with_input(given: reading.Files, scene: fn()) {
+  scenarios.run(main, autostart: false, () => {
+    write_file("in/subscribers.csv", given.subscribers)
+    write_file("in/groups.csv", given.groups)
+    write_file("in/services.csv", given.services)
+    write_file("in/forwards.csv", given.forwards)
+    write_file("in/reserved.csv", given.reserved)
+    scene()
+  })
+}
+
+// Returns the rows of the import whose number has changed, as in "Yaviche 2101 42101".
+fn changes() -> List<Text> {
+  saved = read_file("out/exchange.csv") else panic("the import was saved")
+  csv.rows(saved, ',')[1..].filter(row => row[0] != row[4]).map(row => "{row[1]} {row[4]} {row[0]}")
 }
 
 test "the example is merged" with scenarios {
@@ -93,4 +112,56 @@ test "whatever fails, there's a whole plan or none" with scenarios {
 
 test "two runs at once act as if one ran after the other" with scenarios {
   with_tool(() => check_concurrent("in out", "in out"))
+}
+
+test "a code isn't replaced by the handset's command for call forwarding" with scenarios {
+  services = "Talea,*11#,Tienda,no,501\nYaviche,*11#,Agencia,no,502"
+  with_input(files(phones("Talea:501 Yaviche:502"), services: services), () => {
+    expect run_command("in out").stdout == """
+      Village  Kept  Changed
+      Talea       2        0
+      Yaviche     1        1
+
+      """
+    expect changes() == ["Yaviche *11# *41#"]
+  })
+}
+
+test "a code that only looks like a command is given out, and a village keeps its own"
+    with scenarios {
+  services = """
+    Talea,*20#,Oficina,no,501
+    Talea,*#96#,Avisos,no,501
+    Talea,*51,Taxi,no,501
+    Talea,*110#,Molino,no,501
+    Yaviche,*20#,Oficina,no,502
+    Yaviche,*#96#,Avisos,no,502
+    Yaviche,*51,Taxi,no,502
+    Yaviche,*110#,Molino,no,502
+    Yaviche,*43#,Llamada en espera,no,feature:waiting
+    """
+  with_input(files(phones("Talea:501 Yaviche:502"), services: services), () => {
+    expect run_command("in out").stdout == """
+      Village  Kept  Changed
+      Talea       5        0
+      Yaviche     2        4
+
+      """
+    expect changes()
+      == ["Yaviche *#96# *#16#", "Yaviche *110# *210#", "Yaviche *20# *40#", "Yaviche *51 *61"]
+  })
+}
+
+test "there's no room if all that's left is a handset command" with scenarios {
+  given = files(
+    "Talea,501,,,former\nYaviche,502,,,former",
+    services: "Talea,*11#,Saldo,no,feature:balance\nYaviche,*11#,Buzón,no,feature:voicemail",
+    reserved: "0,9,Exterior\n*0,*0,Central\n*10,*10,Central\n*12,*19,Central\n*3,*9,Central",
+  )
+  with_input(given, () => {
+    expect run_command("in out") == CommandResult {
+      exit_code: 1,
+      stderr: "oneplan: the reserved ranges and emergency codes leave no room for replacement numbers\n",
+    }
+  })
 }
