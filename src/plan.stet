@@ -39,6 +39,10 @@ pub type Plan {
   claim every at, now in @lines {
     if now.number != @today.lines[at].number { rules.is_clear_of_handset_codes(now.number.bytes) }
   }
+  // No replacement is a command that a handset would keep for itself.
+  claim every at, now in @lines {
+    if now.number != @today.lines[at].number { not rules.is_handset_command(now.number.bytes) }
+  }
   // Only emergency codes are in reserved ranges.
   claim every line in @lines {
     line.kind == :emergency

@@ -56,3 +56,26 @@ test "codes can be merged even if all digits are reserved" {
   services = "A,*1,Balance,no,feature:b\nA,*12,Town,no,outside:1"
   expect proposed(files("A,2,,,former", services: services, reserved: "0,9,")) == "*1 *22"
 }
+
+const command_numbers =
+  "002 004 03 04 042 05 052 06 21 30 31 33 330 331 332 333 35 351 353 43 61 62 67 76 77"
+
+// Two villages have each code of two or three digits, so each is some code's first choice.
+test "a code becomes the first that's a digit away and isn't a handset command" {
+  start = each("*", "#", "**", "##", "*#", "#*", "***")
+  end = each("", "#", "*", "*5#")
+  for size in 2..=3 {
+    for value in 0..10.pow(size) {
+      digits = value.zero_pad(size)
+      var choices = List.filled_by(9, step => "{(digits[0] - '0' + step + 1) % 10}{digits[1..]}")
+      if start is not "#*" | "***" and end != "" {
+        choices.retain(choice => not command_numbers.words().has(choice))
+      }
+
+      code = "{start}{digits}{end}"
+      services = "A,{code},Store,no,21\nB,{code},Taxi,no,22"
+      expect proposed(files(phones("A:21 B:22"), services: services))
+        == "21 22 {code} {start}{choices[0]}{end}"
+    }
+  }
+}

@@ -15,6 +15,21 @@ pub spec fn is_clear_of_handset_codes(keys: [u8]) -> Bool {
   not either_begins_other(keys, "911") and not either_begins_other(keys, "112")
 }
 
+// Whether a GSM handset acts on `keys` itself, and so doesn't dial them.
+pub spec fn is_handset_command(keys: [u8]) -> Bool {
+  starts: [Str] = ["*", "#", "**", "##", "*#"]
+  services: [Str] = [
+    "002", "004", "03", "04", "042", "05", "052", "06", "21", "30", "31", "33", "330", "331", "332",
+    "333", "35", "351", "353", "43", "61", "62", "67", "76", "77",
+  ]
+  any start in starts {
+    any service in services {
+      begins(start.bytes + service.bytes + ['*'], keys)
+        or begins(start.bytes + service.bytes + ['#'], keys)
+    }
+  }
+}
+
 // What the digits come to, so 066 is 66 and *20 is 20.
 pub spec fn value_of(keys: [u8]) -> Int {
   key = keys.last() else return 0
