@@ -3,9 +3,6 @@
 ## Open questions
 - **May someone keep a number such as 91 or 1120?** We say yes, unless a village lists 911 or 112 or
   a range reserves it. Only replacements always stay clear of those two.
-- **May a replacement be a code that handsets keep for themselves?** Today it may: *11# can become
-  *21#, which a GSM handset takes for its call-forwarding command and doesn't dial. For now, put
-  each such code in reserved.csv, as in `*21,*21`. The alternative is a built-in list, as for 911.
 
 ## Rules that must always hold
 1. No number that I can dial equals or begins another.
@@ -16,6 +13,7 @@
 6. No more numbers change than have to, and every one that does is on the list. The one known
    exception is when star codes run out, as decided below.
 7. I get the whole plan or none of it, and no file of mine is overwritten.
+8. My replacement is never a handset command. README.md lists them.
 
 ## Other rules
 The owner has decided these:

@@ -54,6 +54,16 @@ A replacement is usually the old number behind one or two digits that the whole 
 Yaviche's 2101 becomes 42101. Where no such short prefix is free, and for codes such as *20, one
 digit changes instead. If no such number is left either, a longer prefix is used.
 
+A replacement is never a command that GSM handsets take for themselves, so `*11#` becomes `*41#`,
+and not `*21#`. A command begins with `*`, `#`, `**`, `##` or `*#`, then has one of these numbers,
+and then `*` or `#`. Anything may follow.
+
+    002, 004, 03, 04, 042, 05, 052, 06, 21, 30, 31, 33, 330, 331, 332, 333, 35, 351, 353, 43, 61,
+    62, 67, 76, 77
+
+A village that already has one as its code keeps it on the same terms as any other code. Any others
+that local handsets take go in reserved.csv, up to their last digit: `*#07,*#07` covers `*#07#`.
+
 ## How sure it is
 **Proved,** of the text of exchange.csv, for every plan that's accepted (src/import_rules.stet):
 - A call to a new number goes the same way as one to the old number does today, and ends at the same
@@ -69,6 +79,7 @@ unless these hold (src/plan.stet):
 - No emergency code changes.
 - No replacement equals or begins a current or former number that the input lists, in any village.
 - No replacement equals, begins or begins with 911 or 112, whether or not a village lists them.
+- No replacement is one of the handset commands above.
 - Only an emergency code equals, begins or begins with a number in a reserved range.
 
 **Where the proofs stop.** They start from the networks and ranges as they were read, and end where

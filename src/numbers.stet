@@ -26,6 +26,23 @@ pub fn clashes_with_handset_code(keys: Str) -> Bool {
   handset_emergency_codes.any(code => clash(code, keys))
 }
 
+const command_starts: List<Text> = ["*", "#", "**", "##", "*#"]
+
+const command_services: List<Text> = [
+  "002", "004", "03", "04", "042", "05", "052", "06", "21", "30", "31", "33", "330", "331", "332",
+  "333", "35", "351", "353", "43", "61", "62", "67", "76", "77",
+]
+
+// A GSM handset takes a code such as *21# for a command of its own, and doesn't dial it.
+pub fn is_handset_command(keys: Str) -> Bool {
+  claim result == rules.is_handset_command(keys.bytes)
+
+  command_starts.any(start => {
+    keys.bytes.strip_prefix(start) is some(rest)
+      and command_services.any(service => { rest.strip_prefix(service) is some(['*' | '#', ..]) })
+  })
+}
+
 // Every number from `first` to `last` is set aside by the shared plan.
 pub data Reserved { first: Number, last: Number, purpose: Text } where is_range(first, last)
 

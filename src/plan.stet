@@ -55,6 +55,7 @@ pub type BrokenRule =
   | emergency_changed
   | reserved
   | handset_code
+  | handset_command
   | reused
 
 // Checks a proposal, which has a number for each line, and rewrites every reference to match it.
@@ -77,6 +78,8 @@ pub fn approve(take today: Networks, take reserved: List<Reserved>, proposal: [N
       fail BrokenRule.reserved
     } else if proposal[at] != line.number and numbers.clashes_with_handset_code(proposal[at]) {
       fail BrokenRule.handset_code
+    } else if proposal[at] != line.number and numbers.is_handset_command(proposal[at]) {
+      fail BrokenRule.handset_command
     }
   }
 

@@ -54,3 +54,10 @@ test "a number that's kept may be near a handset's code" {
   today = reading.read(samples.files(samples.phones("A:1120 A:91"))).networks
   expect approve(today, [], ["1120", "91"]) succeeds
 }
+
+test "a handset command may be kept, but not given out" {
+  today = reading.read(samples.files("A,21,,,former", services: "A,*43#,X,no,feature:x")).networks
+  command: Number = each("*21#", "##002#", "*#06#", "**61*5#")
+  expect approve(today, [], [command]) fails :handset_command
+  expect approve(today, [], ["*43#"]) succeeds
+}

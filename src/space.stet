@@ -34,8 +34,8 @@ pub fn Space.occupy(edit self, keys: Str) {
   if not @taken.add(keys) { panic("only a free number is given out") }
 }
 
-// Takes a free number that differs from `number` in one digit. It tries the early digits first,
-// since people know a number by its ending.
+// Takes a free number that differs from `number` in one digit, and isn't a handset command. It
+// tries the early digits first, since people know a number by its ending.
 pub fn Space.take_similar(edit self, number: Str) -> Text? {
   for at, key in number.bytes {
     if not key.is_digit() { continue }
@@ -43,7 +43,7 @@ pub fn Space.take_similar(edit self, number: Str) -> Text? {
       digit = (Int(key - '0') + step) % 10
       if at == 0 and digit == 0 { continue }
       similar = "{number[..at]}{digit}{number[at + 1..]}"
-      if @is_free(similar) {
+      if @is_free(similar) and not numbers.is_handset_command(similar) {
         @occupy(similar)
         return similar
       }
