@@ -165,3 +165,56 @@ test "there's no room if all that's left is a handset command" with scenarios {
     }
   })
 }
+
+test "91 and 1120 move, though nobody lists 911 or 112" with scenarios {
+  subscribers = phones("Talea:91 Talea:1120 Talea:1130 Talea:501")
+  with_input(files(subscribers, forwards: "Talea,501,busy,1120"), () => {
+    expect run_command("in out --language en") == CommandResult {
+      stdout: "Village  Kept  Changed\nTalea       2        2\n",
+      stderr: "oneplan: warning: no village has an emergency code\n",
+    }
+
+    expect read_file("out/exchange.csv") == """
+      number,village,kind,name,old_number,when,to
+      1130,Talea,phone,Person 2,1130,dialed,sim:2
+      21120,Talea,phone,Person 1,1120,dialed,sim:1
+      291,Talea,phone,Person 0,91,dialed,sim:0
+      501,Talea,phone,Person 3,501,dialed,sim:3
+      501,Talea,phone,Person 3,501,busy,21120
+
+      """
+    shortcuts = read_file("out/shortcuts.txt")
+    expect scenarios.holds(shortcuts, "\n1120    21120  Person 1  Doesn't connect\n")
+    expect scenarios.holds(shortcuts, "\n91      291    Person 0  Doesn't connect\n")
+  })
+}
+
+test "11 moves, and so doesn't push out another village's 110" with scenarios {
+  with_input(files(phones("Talea:11 Yaviche:110")), () => {
+    expect run_command("in out").stdout == """
+      Village  Kept  Changed
+      Talea       0        1
+      Yaviche     1        0
+
+      """
+    expect changes() == ["Talea 11 211"]
+  })
+}
+
+test "a group and a service code make way for 911 and 112, but no emergency code does"
+    with scenarios {
+  given = files(
+    phones("Talea:501 Talea:912"),
+    groups: "Talea,9112,Clínica,501",
+    services: "Talea,1125,Ambulancia,yes,9112\nTalea,1120,Taxi,no,912",
+  )
+  with_input(given, () => {
+    expect run_command("in out")
+      == CommandResult { stdout: "Village  Kept  Changed\nTalea       3        2\n" }
+    expect changes() == ["Talea 1120 21120", "Talea 9112 29112"]
+    expect scenarios.holds(
+      read_file("out/exchange.csv"),
+      "\n1125,Talea,emergency,Ambulancia,1125,dialed,29112\n",
+    )
+  })
+}
