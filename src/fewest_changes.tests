@@ -21,6 +21,10 @@ table Room   | open: Str             | reserved: Str {
 }
 
 fn Room.allows(self, number: Str) -> Bool {
+  if ["911", "112"].any(code => code.starts_with(number) or number.starts_with(code)) {
+    return false
+  }
+
   not number[0].is_digit() or @open.words().any(start => number.starts_with(start))
 }
 
@@ -94,10 +98,12 @@ fn kept_by_program(room: Room, entries: [Entry]) -> Int? {
   merged.positions().count(at => not merged.is_changed(at))
 }
 
-const pool = ["2", "3", "22", "23", "222", "232", "33", "91", "910", "*1", "*12", "#"]
+const pool = [
+  "2", "3", "22", "23", "222", "232", "33", "91", "910", "*1", "*12", "#", "11", "110", "1120",
+]
 
 type Village = Int where 0 <= it < 4
-type Pick = Int where 0 <= it < 12
+type Pick = Int where 0 <= it < 15
 type Copies = Size where 1 <= it <= 3
 type Picks = List<(Village, Pick, Use, Copies)> where it.size <= 8
 
@@ -122,7 +128,8 @@ test "no other plan would keep more numbers" (picks: Picks, is_full: Bool) {
 
 // Moving the shared code makes no room by itself, since the longer numbers then fill its place.
 test "nor would one where a code that many villages share competes with all that it begins" {
-  (code, other) = each(("2", "91"), ("91", "2"))
+  (room, code, other) =
+    each((Room.two_digits, "2", "3"), (Room.around_911, "2", "91"), (Room.around_911, "91", "2"))
   sharers = each(1, 2)
   longer = List.filled_by(10, digit => "{code}{digit}").filter(number => number != "911")
   var entries = List<Entry>()
@@ -138,5 +145,5 @@ test "nor would one where a code that many villages share competes with all that
   })
 
   entries.push(Entry { village: 0, number: other, use: :voicemail, copies: each(1..=3) })
-  expect kept_by_program(:around_911, entries) == most_kept(:around_911, entries, [], false)
+  expect kept_by_program(room, entries) == most_kept(room, entries, [], false)
 }

@@ -199,6 +199,7 @@ test "the written files keep the spec's rules" (steps: List<Step>) {
     }
 
     expect row.kind == "emergency" or not reserved.any(member => clash(member, row.number))
+    expect row.kind == "emergency" or not ["911", "112"].any(code => clash(code, row.number))
   }
 
   for row in world.rows {

@@ -35,9 +35,9 @@ pub type Plan {
         and every former in @today.former_numbers { not begins(now.number.bytes, former.bytes) }
     }
   }
-  // No replacement gets in the way of what handsets take for an emergency, listed or not.
-  claim every at, now in @lines {
-    if now.number != @today.lines[at].number { rules.is_clear_of_handset_codes(now.number.bytes) }
+  // Only emergency codes get in the way of what handsets take for an emergency, listed or not.
+  claim every line in @lines {
+    line.kind == :emergency or rules.is_clear_of_handset_codes(line.number.bytes)
   }
   // No replacement is a command that a handset would keep for itself.
   claim every at, now in @lines {

@@ -50,9 +50,13 @@ test "a replacement stays clear of 911 and 112, though no village lists them" {
   expect approve(today, [], ["21", "912"]) succeeds
 }
 
-test "a number that's kept may be near a handset's code" {
-  today = reading.read(samples.files(samples.phones("A:1120 A:91"))).networks
-  expect approve(today, [], ["1120", "91"]) succeeds
+test "so does a number that's kept, unless it's an emergency code" {
+  near: Number = each("91", "9", "9115", "11", "1", "1120")
+  with_phone = reading.read(samples.files(samples.phones("A:21 A:{near}"))).networks
+  expect approve(with_phone, [], ["21", near]) fails :handset_code
+
+  with_code = reading.read(samples.files(samples.phones("A:21"), services: "A,{near},Help,yes,21"))
+  expect approve(with_code.networks, [], ["21", near]) succeeds
 }
 
 test "a handset command may be kept, but not given out" {
