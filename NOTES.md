@@ -1,8 +1,7 @@
 # Notes
 
 ## Open questions
-- **May someone keep a number such as 91 or 1120?** We say yes, unless a village lists 911 or 112 or
-  a range reserves it. Only replacements always stay clear of those two.
+None.
 
 ## Rules that must always hold
 1. No number that I can dial equals or begins another.
@@ -14,6 +13,8 @@
    exception is when star codes run out, as decided below.
 7. I get the whole plan or none of it, and no file of mine is overwritten.
 8. My replacement is never a handset command. README.md lists them.
+9. Only an emergency code equals, begins or begins with 911 or 112, whether or not a village lists
+   them.
 
 ## Other rules
 The owner has decided these:
@@ -22,6 +23,9 @@ The owner has decided these:
   village that lacks one doesn't get it, and the command warns.
 - A shortcut is anything that's dialed today and won't reach the same place afterward.
 - A service code in a reserved range moves.
+- A number that moves for 911 or 112 competes with nobody, so if 11 moves, another village's 110
+  stays. An emergency code such as 1125 stays too. The import has no row for 911 or 112 unless a
+  village lists it.
 - There's no harder search when star codes run out as well as digits. Each code takes the first free
   one that's a digit away, which may be the only one that a later code could have. A phone then
   moves that needn't, or the input is refused.
@@ -30,8 +34,7 @@ The owner has decided these:
 
 The rest are our own choices:
 - If one emergency code begins another, the input is refused, since neither may change.
-- 911 and 112 are refused as anything but emergency codes, and no replacement equals, begins or
-  begins with either, since handsets treat them as emergency calls.
+- 911 and 112 themselves are refused as anything but emergency codes, and not moved.
 - A reference to a number that its village doesn't have in service is refused, and not dropped.
 - Forwards that go in a circle are carried over as they are.
 - Only a phone or a group can be forwarded, and only once for each condition.

@@ -45,10 +45,13 @@ something that the exchange does itself, such as `feature:voicemail`.
 The pages are in Spanish, or in English with `--language en`.
 
 ## Who keeps a number
-Emergency codes always stay, and anything else in a reserved range moves. Where villages have the
-same number, a service code keeps it before a group, and a group before a phone. After that the
-earlier row wins, so sort subscribers.csv by seniority or by village, as the villages agree. A short
-number gives way if that lets more of the numbers that it begins stay.
+Emergency codes always stay. Anything else moves if it's in a reserved range, or if it begins 911 or
+112 or begins with either, as 91 and 1120 do. Handsets can always dial those two, so that's so even
+if no village lists them.
+
+Where villages have the same number, a service code keeps it before a group, and a group before a
+phone. After that the earlier row wins, so sort subscribers.csv by seniority or by village, as the
+villages agree. A short number gives way if that lets more of the numbers that it begins stay.
 
 A replacement is usually the old number behind one or two digits that the whole village shares, so
 Yaviche's 2101 becomes 42101. Where no such short prefix is free, and for codes such as *20, one
@@ -78,7 +81,8 @@ unless these hold (src/plan.stet):
   code that does the same for all of them.
 - No emergency code changes.
 - No replacement equals or begins a current or former number that the input lists, in any village.
-- No replacement equals, begins or begins with 911 or 112, whether or not a village lists them.
+- Only an emergency code equals, begins or begins with 911 or 112, whether or not a village lists
+  them.
 - No replacement is one of the handset commands above.
 - Only an emergency code equals, begins or begins with a number in a reserved range.
 

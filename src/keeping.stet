@@ -39,6 +39,7 @@ pub fn decide(today: Networks, reserved: [Reserved]) -> Decision {
 
   var contenders = strongest_for_each_number(holders.filter(holder => {
     not numbers.is_reserved(reserved, holder.number)
+      and not numbers.clashes_with_handset_code(holder.number)
       and not emergency_codes.any(code => numbers.clash(code, holder.number))
   }))
 
@@ -125,11 +126,9 @@ fn most_that_fit(contenders: [Holder]) -> Choice {
 fn cheapest_to_release(contenders: [Holder], margins: [Int]) -> Number? {
   var margin_of = Map<Text, Int>()
   for at, holder in contenders { margin_of[holder.number] = margins[at] }
-  wanted = SortedSet.of(margin_of.keys() + numbers.handset_emergency_codes.map(code => "{code}"))
+  wanted = SortedSet.of(margin_of.keys())
   useful = contenders.filter(holder => {
-    numbers.is_all_digits(holder.number)
-      and not numbers.handset_emergency_codes.any(code => holder.number.starts_with(code))
-      and space.has_gap_under(holder.number, wanted)
+    numbers.is_all_digits(holder.number) and space.has_gap_under(holder.number, wanted)
   })
 
   cheapest = try useful.max_by(holder => {

@@ -76,7 +76,7 @@ pub fn approve(take today: Networks, take reserved: List<Reserved>, proposal: [N
       if proposal[at] != line.number { fail BrokenRule.emergency_changed }
     } else if numbers.is_reserved(reserved, proposal[at]) {
       fail BrokenRule.reserved
-    } else if proposal[at] != line.number and numbers.clashes_with_handset_code(proposal[at]) {
+    } else if numbers.clashes_with_handset_code(proposal[at]) {
       fail BrokenRule.handset_code
     } else if proposal[at] != line.number and numbers.is_handset_command(proposal[at]) {
       fail BrokenRule.handset_command
