@@ -218,3 +218,53 @@ test "a group and a service code make way for 911 and 112, but no emergency code
     )
   })
 }
+
+// Returns each file in out/ with its text, in the order of their names.
+fn saved_files() -> List<(Text, Text)> {
+  io.list_names("out").map(name => ("{name}", io.read_text("out/{name}")))
+}
+
+fn by_name(documents: [Document]) -> List<(Text, Text)> {
+  documents.map(document => (document.name, document.text)).sorted()
+}
+
+test "the folder has each of the plan's files, whole, and no others" with scenarios {
+  given = files(phones("Talea:2101 Yaviche:2101 Tabaá:2101 Tabaá:2203"), services: """
+    Talea,911,Emergencias,yes,2101
+    Yaviche,911,Emergencias,yes,2101
+    Tabaá,911,Emergencias,yes,2101
+    """)
+  with_input(given, () => {
+    expect run_command("in out") == CommandResult {
+      stdout: """
+        Village  Kept  Changed
+        Talea       2        0
+        Yaviche     1        1
+        Tabaá       2        1
+
+        """,
+    }
+
+    expect saved_files().map(((name, _)) => name) == [
+      "directory-tabaa.txt",
+      "directory-talea.txt",
+      "directory-yaviche.txt",
+      "exchange.csv",
+      "shortcuts.txt",
+    ]
+    expect saved_files() == by_name(merging.documents(merging.make_plan(given), :es))
+  })
+}
+
+// Each text is repeated, so that some are far longer than a buffer.
+test "any documents are saved just as they are" (texts: List<(Text, u16)>) with scenarios {
+  var documents = List<Document>()
+  for at, (text, size) in texts {
+    documents.push(Document { name: "{at}.txt", text: text.repeat(size / (text.size + 1) + 1) })
+  }
+
+  scenarios.run(main, autostart: false, () => {
+    save("out", documents)
+    expect saved_files() == by_name(documents)
+  })
+}
