@@ -11,7 +11,8 @@ None.
 5. Nobody has a number in a reserved range, unless it's an emergency code.
 6. No more numbers change than have to, and every one that does is on the list. The one known
    exception is when star codes run out, as decided below.
-7. I get the whole plan or none of it, and no file of mine is overwritten.
+7. I get the whole plan or none of it, and no file of mine is overwritten. A run that exits with 0
+   has saved every file of the plan, whole.
 8. My replacement is never a handset command. README.md lists them.
 9. Only an emergency code equals, begins or begins with 911 or 112, whether or not a village lists
    them.

@@ -75,6 +75,10 @@ that local handsets take go in reserved.csv, up to their last digit: `*#07,*#07`
 - The file is valid CSV, and each row is a route of one of the plan's lines, so the rules below are
   true of its numbers too.
 
+**Proved,** of a run that exits with 0, other than one that only prints help (src/main.stet):
+- It has handed exchange.csv, shortcuts.txt and a directory for each village over to be saved, each
+  under its own name, and neither those files nor their folder failed to save.
+
 **Checked on every run,** before anything is written. It's proved that no plan gets past the check
 unless these hold (src/plan.stet):
 - No number equals or begins another, except that villages may share an emergency code, or a service
@@ -99,5 +103,6 @@ and the import hasn't been tried on a real one. They don't say that a run finish
 - The directories and shortcuts.txt. On generated networks, each name, number and "who answers" is
   held against the input and the import.
 - The counts and warnings that are printed.
+- That each saved file has all of its text, byte for byte, and that the folder has no other file.
 - That a crash or a full disk leaves a whole output folder or none, and that no file is overwritten.
 - That 100,000 subscribers can be merged. Timed by hand, it takes under a second.

@@ -34,8 +34,22 @@ const cannot_write: u8 = 3
 // A message may quote the input, so it's kept to one harmless line.
 fn print_error(message: Str) { io.print_error(printf.replace_control_chars(message)) }
 
+// A claim can't see what `add` is given, so that part is left to the tests.
+fn add_document(edit tree: file_trees.TreeWriter, document: Document) {
+  claim if succeeds {
+    file_trees.TreeWriter.add_file(name: document.name) returned _
+  }
+
+  tree.add_file(document.name, add => add(document.text))
+}
+
 // The folder appears whole or not at all, so the directories always match the import.
 fn save(folder: Path, documents: [Document]) {
+  claim if succeeds {
+    file_trees.save_tree_with returned _
+      and every document in documents { add_document(_, document) returned _ }
+  }
+
   options = system.TreeOptions {
     max_total_bytes: Size.largest(),
     mode: 0o666,
@@ -43,7 +57,7 @@ fn save(folder: Path, documents: [Document]) {
   }
 
   file_trees.save_tree_with(folder, options, (edit tree) => {
-    for document in documents { tree.add_file(document.name, add => add(document.text)) }
+    for document in documents { add_document(edit tree, document) }
   })
 }
 
@@ -55,6 +69,7 @@ fn run(options: Options) {
     file_trees.TreeWriter.add_file,
   ]
   claim save.calls.size <= 1
+  claim if succeeds { save returned _ }
   claim before save(_, saved) { last merging.documents returned made and made == saved }
   claim before merging.documents(shown, _) {
     last merging.make_plan returned made and identical(made, shown)
@@ -68,6 +83,9 @@ fn run(options: Options) {
 }
 
 fn main() -> u8 {
+  // Only --help exits with 0 and no plan.
+  claim if result == 0 { run returned _ or cli.report returned 0 }
+
   options = cli.read<Options>("oneplan") catch e { return cli.report(e) }
   run(options) catch failure {
     match failure {

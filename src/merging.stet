@@ -29,6 +29,10 @@ pub fn documents(merged: Plan, language: Language) -> List<Document> {
   claim result.first() is some(first)
     and first.name == "exchange.csv"
     and first.text == exchange.import_table(merged)
+  claim result.size == merged.today.villages.size + 2 and result[1].name == "shortcuts.txt"
+  claim every at, village in merged.today.villages {
+    result[at + 2].name == "directory-{village.slug()}.txt"
+  }
 
   var all: List<Document> = [
     Document { name: "exchange.csv", text: exchange.import_table(merged) },
