@@ -1,8 +1,9 @@
 #!/usr/bin/env python3
-"""Merges networks far larger than any valley's, and checks the import against the input."""
+"""Merges networks far larger than any valley's, and checks what's saved against the input."""
 import csv
 import os
 import random
+import re
 import subprocess
 
 PROGRAM = os.environ["PROGRAM"]
@@ -11,6 +12,26 @@ PROGRAM = os.environ["PROGRAM"]
 def write(path, header, rows):
     with open(path, "w", newline="") as file:
         csv.writer(file).writerows([header.split(), *rows])
+
+
+def read(path):
+    with open(path, encoding="utf-8") as file:
+        return file.read()
+
+
+def check_pages(folder, new):
+    """The pages have to be whole too. `new` has the number for each village and old number."""
+    directories = {}
+    for (village, _), now in new.items():
+        directories.setdefault(f"directory-{village.lower().replace(' ', '-')}.txt", []).append(now)
+    assert set(os.listdir(folder)) == {"exchange.csv", "shortcuts.txt", *directories}
+    for name, numbers in directories.items():
+        listed = re.findall(r"  (\d+)(?:  \(antes \d+\))?\n", read(f"{folder}/{name}"))
+        assert sorted(listed) == sorted(numbers), f"{name} isn't whole"
+
+    listed = re.findall(r"(?m)^(\d+) +(\d+) .*\n", read(f"{folder}/shortcuts.txt"))
+    changes = [(was, now) for (_, was), now in new.items() if was != now]
+    assert sorted(listed) == sorted(changes), "shortcuts.txt isn't whole"
 
 
 def merge(name, numbers_by_village, reserved):
@@ -55,6 +76,7 @@ def merge(name, numbers_by_village, reserved):
     for (_, was), now in new.items():
         assert now == was or (was != "911" and now not in old), f"{was} became {now}"
         assert not any(first <= now[: len(first)] <= last for first, last in reserved), now
+    check_pages(f"{name}-plan", new)
     return max(map(len, dialable))
 
 
