@@ -7,15 +7,22 @@ None.
 1. No number that I can dial equals or begins another.
 2. My village's emergency codes never change, and still ring the same phones.
 3. Every forward, ring group and short code reaches the same phones as before.
-4. My replacement number never used to belong to somebody else, in any village.
+4. My replacement number never used to belong to somebody else, in any village. That's judged when
+   the number is first given, so not again when it's held, or when another village comes to share a
+   held code.
 5. Nobody has a number in a reserved range, unless it's an emergency code.
-6. No more numbers change than have to, and every one that does is on the list. The one known
-   exception is when star codes run out, as decided below.
+6. No more numbers change than have to, and every one that does is on the list. With `--keep`, that
+   counts the new lines. The one known exception is when codes with * or # run out, as decided below.
 7. I get the whole plan or none of it, and no file of mine is overwritten. A run that exits with 0
    has saved every file of the plan, whole.
 8. My replacement is never a handset command. README.md lists them.
 9. Only an emergency code equals, begins or begins with 911 or 112, whether or not a village lists
    them.
+10. With `--keep`, a published number stays with its line while that line is listed. If it can't
+    without breaking another of these rules, I get a refusal that names it.
+11. No number that was ever published, however many plans ago, is given to somebody else as a
+    replacement. So each plan's numbers.csv carries all the retired rows of the one that it kept.
+12. If I rerun with `--keep`, and the input and language haven't changed, neither has any file.
 
 ## Other rules
 The owner has decided these:
@@ -48,18 +55,32 @@ The rest are our own choices:
   same order. It counts once for each village when numbers compete, moves as one, and is in the
   import once, under the first village.
 - Between a short number and a single longer one that it begins, the short one stays.
-- A former number doesn't stop someone in another village from keeping the same number.
+- A former number doesn't stop someone in another village from keeping the same number. Nor does a
+  retired one stop any new line from keeping its own.
 - The village with the most numbers to put behind one prefix gets the best one. A replacement only
-  begins with 0 if its old number did, or if nothing else is free.
+  begins with 0 if its old number or its village's held prefix did, or if nothing else is free.
 - If something has to move, and the kept numbers leave no all-digit number free, as few more as
-  possible move to make room. If reserved ranges and emergency codes leave none, the input is
-  refused. Neither happens if all that moves is codes such as *20, and each in turn finds a free
-  code that's one digit away.
+  possible move to make room. If reserved ranges, emergency codes and held numbers leave none, the
+  input is refused. Neither happens if each that moves finds a free code in its turn: one that's a
+  digit away for a code such as *20, or behind its village's held prefix for one such as 20#.
 - CSV files may use commas, semicolons or tabs. Columns may be in any order, and others are ignored.
 - A quoted cell may have line breaks. But its row is refused if two of its lines each have enough
   separators to be a whole row, since that's what a pair of stray quotes looks like.
 - The output folder can't be `.` or a link, and the folder that holds it has to exist. An input file
   can't be a link that leads out of the input folder.
 - Mistakes are reported with their file and line: first all those in subscribers, then those in
-  groups, services and ranges, and then those in references and forwards. Reading a file stops at
-  invalid CSV, such as a quote that isn't closed. Blank rows are skipped.
+  groups, services and ranges, then those in references and forwards, and then those in numbers.csv.
+  Reading a file stops at invalid CSV, such as a quote that isn't closed. Blank rows are skipped.
+
+And these, about `--keep`:
+- A line is held even if it has changed its kind, say from a phone to a group.
+- A new code takes the number of the held one that it shares with even if its own is free by now.
+  If it shares with several that have different numbers, it takes its own if that's one of them, and
+  otherwise that of the earliest in services.csv.
+- Only held numbers that changed count toward a village's prefix, so a village may have none.
+- If two new lines would clash behind a held prefix, the one that's read first goes there. A shared
+  code tries each of its villages' prefixes in turn. If those lines would take the last free digits
+  while another still needs a number, the last of them gets an ordinary replacement.
+- In numbers.csv, the status can't be left empty. The active rows are written in the order of the
+  input, and then the retired ones, as they were spelled and ordered.
+- A village that has only retired rows needn't be in subscribers.csv, and its rows are still carried.
