@@ -41,6 +41,8 @@ something that the exchange does itself, such as `feature:voicemail`.
 - **directory-VILLAGE.txt** is a page to print for each village.
 - **shortcuts.txt** lists, by village, each code and number that will stop working, what to dial in
   its place, and who answers if you forget.
+- **numbers.csv** records what was published, with the columns `village`, `old_number`, `number` and
+  `status`. Each village's every phone, group and code has an `active` row, shared or not.
 
 The pages are in Spanish, or in English with `--language en`.
 

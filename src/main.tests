@@ -250,6 +250,7 @@ test "the folder has each of the plan's files, whole, and no others" with scenar
       "directory-talea.txt",
       "directory-yaviche.txt",
       "exchange.csv",
+      "numbers.csv",
       "shortcuts.txt",
     ]
     expect saved_files() == by_name(merging.documents(merging.make_plan(given), :es))

@@ -2,6 +2,7 @@
 import ./directories
 import ./exchange
 import ./plan { Plan }
+import ./published
 import ./reading { Files }
 import ./replacing
 import ./shortcuts
@@ -29,14 +30,16 @@ pub fn documents(merged: Plan, language: Language) -> List<Document> {
   claim result.first() is some(first)
     and first.name == "exchange.csv"
     and first.text == exchange.import_table(merged)
-  claim result.size == merged.today.villages.size + 2 and result[1].name == "shortcuts.txt"
+  claim result.size == merged.today.villages.size + 3 and result[1].name == "shortcuts.txt"
+  claim result[2].name == "numbers.csv" and result[2].text == published.record(merged)
   claim every at, village in merged.today.villages {
-    result[at + 2].name == "directory-{village.slug()}.txt"
+    result[at + 3].name == "directory-{village.slug()}.txt"
   }
 
   var all: List<Document> = [
     Document { name: "exchange.csv", text: exchange.import_table(merged) },
     Document { name: "shortcuts.txt", text: shortcuts.page(merged, language) },
+    Document { name: "numbers.csv", text: published.record(merged) },
   ]
   for at, lines in merged.by_village() {
     village = merged.today.villages[at]

@@ -302,5 +302,5 @@ test "damaged input is refused or merged, and never crashes" (
   })
 
   merged = make_plan(files) catch _ { return }
-  expect documents(merged, :es).size == merged.today.villages.size + 2
+  expect documents(merged, :es).size == merged.today.villages.size + 3
 }

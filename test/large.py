@@ -24,7 +24,7 @@ def check_pages(folder, new):
     directories = {}
     for (village, _), now in new.items():
         directories.setdefault(f"directory-{village.lower().replace(' ', '-')}.txt", []).append(now)
-    assert set(os.listdir(folder)) == {"exchange.csv", "shortcuts.txt", *directories}
+    assert set(os.listdir(folder)) == {"exchange.csv", "numbers.csv", "shortcuts.txt", *directories}
     for name, numbers in directories.items():
         listed = re.findall(r"  (\d+)(?:  \(antes \d+\))?\n", read(f"{folder}/{name}"))
         assert sorted(listed) == sorted(numbers), f"{name} isn't whole"
@@ -32,6 +32,9 @@ def check_pages(folder, new):
     listed = re.findall(r"(?m)^(\d+) +(\d+) .*\n", read(f"{folder}/shortcuts.txt"))
     changes = [(was, now) for (_, was), now in new.items() if was != now]
     assert sorted(listed) == sorted(changes), "shortcuts.txt isn't whole"
+
+    listed = re.findall(r"(?m)^(.*),(\d+),(\d+),active\n", read(f"{folder}/numbers.csv"))
+    assert sorted(listed) == sorted((*line, now) for line, now in new.items()), "numbers.csv"
 
 
 def merge(name, numbers_by_village, reserved):

@@ -1,0 +1,31 @@
+// numbers.csv, which records every number that has been published, so that a later run can hold it.
+import csv
+import ./numbers { Number }
+import ./plan { Plan }
+
+pub type Status = active | retired
+
+// A row of the file.
+pub data Entry { village_name: Text, old_number: Number, number: Number, status: Status }
+
+pub fn record(merged: Plan) -> Text {
+  var writer = csv.Writer.for_programs(',', line_ending: :lf)
+  writer.write_row(["village", "old_number", "number", "status"])
+  for entry in entries_of(merged) {
+    writer.write_row([entry.village_name, entry.old_number, entry.number, entry.status.name])
+  }
+
+  writer.take_text()
+}
+
+fn entries_of(merged: Plan) -> List<Entry> {
+  List.filled_by(merged.lines.size, at => {
+    was = merged.today.lines[at]
+    Entry {
+      village_name: merged.today.villages[was.village].name,
+      old_number: was.number,
+      number: merged.lines[at].number,
+      status: :active,
+    }
+  })
+}
