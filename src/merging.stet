@@ -39,7 +39,7 @@ pub fn documents(merged: Plan, language: Language) -> List<Document> {
   var all: List<Document> = [
     Document { name: "exchange.csv", text: exchange.import_table(merged) },
     Document { name: "shortcuts.txt", text: shortcuts.page(merged, language) },
-    Document { name: "numbers.csv", text: published.record(merged) },
+    Document { name: published.file, text: published.record(merged) },
   ]
   for at, lines in merged.by_village() {
     village = merged.today.villages[at]

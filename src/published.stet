@@ -5,8 +5,16 @@ import ./plan { Plan }
 
 pub type Status = active | retired
 
-// A row of the file.
-pub data Entry { village_name: Text, old_number: Number, number: Number, status: Status }
+pub const file = "numbers.csv"
+
+// A row of the file. `village` is a position in today's villages, unless the village has left.
+pub data Entry {
+  village_name: Text,
+  village: Size?,
+  old_number: Number,
+  number: Number,
+  status: Status,
+}
 
 pub fn record(merged: Plan) -> Text {
   var writer = csv.Writer.for_programs(',', line_ending: :lf)
@@ -23,6 +31,7 @@ fn entries_of(merged: Plan) -> List<Entry> {
     was = merged.today.lines[at]
     Entry {
       village_name: merged.today.villages[was.village].name,
+      village: was.village,
       old_number: was.number,
       number: merged.lines[at].number,
       status: :active,

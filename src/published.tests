@@ -1,4 +1,5 @@
 import ./merging
+import ./reading { Files }
 import ./samples { files, phones }
 
 test "each line of each village has an active row, shared or not" {
@@ -19,4 +20,19 @@ test "each line of each village has an active row, shared or not" {
     B,*1,*1,active
 
     """
+}
+
+type Keys = List<u8> where it.size <= 12
+
+test "the file reads back as it was written, whatever is in a village's name" (picks: List<Keys>) {
+  pieces = [",", ";", "|", "\"\"", " ", "'", "=", "á", "1", ";;;;", "||||"]
+  var subscribers = ""
+  for at, keys in picks {
+    name = keys.map(key => pieces[Int(key) % pieces.size]).join("")
+    subscribers.add("\"{name}V\",0{at % 3}{at},Luz,{at},\n")
+  }
+
+  merged = merging.make_plan(files(subscribers))
+  expect reading.read(Files { ..files(subscribers), earlier: record(merged) }).earlier
+    == entries_of(merged)
 }

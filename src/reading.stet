@@ -1,12 +1,20 @@
 // Turns the input files into Networks, or says what's wrong with them.
 import ./networks { Kind, Line, Networks, Route, Target, When }
 import ./numbers { Number, Reserved }
+import ./published { Entry, Status }
 import ./sheets { BadRow, Columns, Problem, Row }
 
-// The text of each input file.
-pub data Files { subscribers: Text, groups: Text, services: Text, forwards: Text, reserved: Text }
+// The text of each input file. `earlier` is the numbers.csv of a plan that's to be held.
+pub data Files {
+  subscribers: Text,
+  groups: Text,
+  services: Text,
+  forwards: Text,
+  reserved: Text,
+  earlier: Text? = none,
+}
 
-pub data Input { networks: Networks, reserved: List<Reserved> }
+pub data Input { networks: Networks, reserved: List<Reserved>, earlier: List<Entry> }
 
 pub data InvalidInput { problems: List<Problem> }
 
@@ -19,14 +27,19 @@ type Reader {
   // There's one for each of the networks' lines.
   sources: List<Source> = [],
   sim_lines: Map<Text, Size> = Map(),
+  earlier: List<Entry> = [],
+  // Where each active row of numbers.csv is, by its village's key and its old number.
+  active_lines: Map<(Text, Text), Size> = Map(),
+  missing_villages: Set<Text> = Set(),
 }
 
-table Sheet   | file: Str         | needed: Str                      | optional: Str {
-  subscribers | "subscribers.csv" | "village number name sim"        | "status"
-  groups      | "groups.csv"      | "village number name members"    | ""
-  services    | "services.csv"    | "village code name emergency to" | ""
-  forwards    | "forwards.csv"    | "village from when to"           | ""
-  reserved    | "reserved.csv"    | "first last purpose"             | ""
+table Sheet   | file: Str         | needed: Str                        | optional: Str {
+  subscribers | "subscribers.csv" | "village number name sim"          | "status"
+  groups      | "groups.csv"      | "village number name members"      | ""
+  services    | "services.csv"    | "village code name emergency to"   | ""
+  forwards    | "forwards.csv"    | "village from when to"             | ""
+  reserved    | "reserved.csv"    | "first last purpose"               | ""
+  earlier     | published.file    | "village old_number number status" | ""
 }
 
 // `text_of` returns what's in the file with that name.
@@ -54,7 +67,11 @@ pub fn read(files: Files) -> Input {
     reader.broken_lines() + Sheet.forwards.read(files.forwards, row => reader.add_forward(row))
   )
 
-  Input { networks: reader.networks, reserved: reader.reserved }
+  if files.earlier is some(text) {
+    refuse_any(Sheet.earlier.read(text, row => reader.add_entry(row)))
+  }
+
+  Input { networks: reader.networks, reserved: reader.reserved, earlier: reader.earlier }
 }
 
 fn Sheet.read(self, text: Str, accept: fn(Row) fails BadRow) -> List<Problem> {
@@ -67,12 +84,7 @@ fn refuse_any(take problems: List<Problem>) {
 }
 
 fn Reader.add_subscriber(edit self, row: Row) {
-  village_name = row.filled_cell("village")
-  if networks.village_key(village_name).is_empty() {
-    fail BadRow { message: "a village's name needs a letter or a digit" }
-  }
-
-  village = @networks.find_or_add_village(village_name)
+  village = @networks.find_or_add_village(village_name_in(row))
   number = row.number("number")
   match row.cell("status").lower_ascii() {
     "" | "active" => @add_phone(village, number, row)
@@ -155,6 +167,36 @@ fn Reader.add_range(edit self, row: Row) {
   @reserved.push(Reserved { first, last, purpose: row.cell("purpose") })
 }
 
+fn Reader.add_entry(edit self, row: Row) {
+  village_name = village_name_in(row)
+  entry = Entry {
+    village_name,
+    village: @networks.find_village(village_name),
+    old_number: row.number("old_number"),
+    number: row.number("number"),
+    status: Status.from_name(row.cell("status").lower_ascii())
+      else fail BadRow { message: "the status has to be active or retired" },
+  }
+
+  if entry.status == :active {
+    key = networks.village_key(village_name)
+    if @active_lines.get((key, entry.old_number)) is some(line) {
+      fail BadRow {
+        message: "{village_name}'s {entry.old_number} already has an active row, on line {line}",
+      }
+    }
+
+    @active_lines[(key, entry.old_number)] = row.line
+
+    // A misspelled or forgotten village would have all of its numbers retired. It's reported once.
+    if entry.village is none and @missing_villages.add(key) {
+      fail BadRow { message: "{village_name} has active rows, but isn't in subscribers.csv" }
+    }
+  }
+
+  @earlier.push(entry)
+}
+
 fn Reader.add_line(edit self, line: Line, take source: Source) {
   // Unless it's marked, it could be renumbered.
   if line.kind != :emergency and numbers.handset_emergency_codes.has(line.number) {
@@ -199,6 +241,15 @@ fn Reader.broken_lines(self) -> List<Problem> {
   }
 
   problems
+}
+
+fn village_name_in(row: Row) -> Text {
+  name = row.filled_cell("village")
+  if networks.village_key(name).is_empty() {
+    fail BadRow { message: "a village's name needs a letter or a digit" }
+  }
+
+  name
 }
 
 fn parse_condition(word: Str) -> When {

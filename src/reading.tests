@@ -158,8 +158,10 @@ test "extra columns change nothing, unless one repeats a column that's read" (
     services: "A,911,Help,yes,30",
     forwards: "A,21,busy,22",
     reserved: "0,0,Outside",
+    earlier: "A,21,21,active",
   )
-  texts = [plain.subscribers, plain.groups, plain.services, plain.forwards, plain.reserved]
+  earlier = plain.earlier else panic("it was just given")
+  texts = [plain.subscribers, plain.groups, plain.services, plain.forwards, plain.reserved, earlier]
   var lines = texts[Int(sheet)].lines().map(line => "{line}"), is_repeat = false
   own_columns = texts[Int(sheet)].lines()[0].split(',').list()
   for (pick, is_first) in extras {
@@ -171,14 +173,65 @@ test "extra columns change nothing, unless one repeats a column that's read" (
     }
   }
 
-  wider = Files.load(file => {
+  var wider = Files.load(file => {
     at = Sheet.all.find_where(other => other.file == file) else panic("it's one of the sheets")
     if at == Int(sheet) { lines.join("\n") } else { texts[at] }
   })
+
+  wider.earlier = if sheet == :earlier { lines.join("\n") } else { earlier }
 
   if is_repeat {
     expect read(wider) fails InvalidInput { .. }
   } else {
     expect read(wider) == read(plain)
   }
+}
+
+test "numbers.csv is read like any input file" {
+  earlier = "\u{feff}Status;Number;Old_Number;Village;Notes\r\nActive; 421 ;21;TABAA;x\r\n;;;;\r\n"
+    + "retired;0321;021;Gone;\r\n"
+  found = read(Files { ..samples.files(samples.phones("A:21 Tabaá:21")), earlier }).earlier
+  expect found == [
+    Entry { village_name: "TABAA", village: 1, old_number: "21", number: "421", status: :active },
+    Entry {
+      village_name: "Gone",
+      village: none,
+      old_number: "021",
+      number: "0321",
+      status: :retired,
+    },
+  ]
+}
+
+test "every bad row of numbers.csv is reported, and a missing village once" {
+  rows = """
+    A,21,21,active
+    A,21,321,retired
+    a,21,421,active
+    A,99,99,active
+    A,99,99,active
+    A,2x,22,active
+    A,22,,retired
+    A,22,22,
+    A,22,22,former
+    ?,22,22,retired
+    A,22,22
+    Tabaá,21,521,active
+    TABAA,22,522,active
+    """
+  expect problems_in(samples.files(samples.phones("A:21"), earlier: rows)) == [
+    "numbers.csv:4: a's 21 already has an active row, on line 2",
+    "numbers.csv:6: A's 99 already has an active row, on line 5",
+    "numbers.csv:7: \"2x\" can't be dialed: use 0-9, * and #",
+    "numbers.csv:8: the number column is empty",
+    "numbers.csv:9: the status has to be active or retired",
+    "numbers.csv:10: the status has to be active or retired",
+    "numbers.csv:11: a village's name needs a letter or a digit",
+    "numbers.csv:12: a row has a different number of cells than the header",
+    "numbers.csv:13: Tabaá has active rows, but isn't in subscribers.csv",
+  ]
+}
+
+test "an empty numbers.csv isn't taken for a plan with no numbers" {
+  expect problems_in(Files { ..samples.files(samples.phones("A:21")), earlier: "" }).size == 4
 }

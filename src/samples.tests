@@ -8,6 +8,7 @@ pub fn files(
   services: Str = "",
   forwards: Str = "",
   reserved: Str = "",
+  earlier: Str? = none,
 ) -> Files {
   Files {
     subscribers: "village,number,name,sim,status\n{subscribers}",
@@ -15,6 +16,7 @@ pub fn files(
     services: "village,code,name,emergency,to\n{services}",
     forwards: "village,from,when,to\n{forwards}",
     reserved: "first,last,purpose\n{reserved}",
+    earlier: earlier.map(rows => "village,old_number,number,status\n{rows}"),
   }
 }
 
