@@ -11,17 +11,18 @@ import ./wording { Language }
 pub data Document { name: Text, text: Text }
 
 pub fn make_plan(files: Files) -> Plan {
-  // A Plan's rules only speak of the networks and ranges that it holds, so those have to be the
-  // ones that were read.
+  // A Plan's rules only speak of the networks, ranges and earlier rows that it has, so those have
+  // to be the ones that were read.
   claim if succeeds {
     last reading.read(files) returned given
       and identical(result.today, given.networks)
       and result.reserved == given.reserved
+      and result.earlier == given.earlier
   }
 
   input = reading.read(files)
   proposal = replacing.propose(input.networks, input.reserved)
-  plan.approve(input.networks, input.reserved, proposal) catch broken {
+  plan.approve(input.networks, input.reserved, input.earlier, proposal) catch broken {
     panic("the proposed numbers break a rule: {broken.name}")
   }
 }

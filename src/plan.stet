@@ -1,12 +1,15 @@
 // The shared plan. A Plan can only come from `approve`, and all output is written from a Plan.
 import ./networks { Line, Networks, Route, Target }
 import ./numbers { Number, Reserved }
+import ./published { Entry }
 import ./rules { are_one_code, begins }
 
-// `lines` are today's lines, in the same order, with their new numbers and references.
+// `lines` are today's lines, in the same order, with their new numbers and references. `earlier`
+// has the rows of the plan that this one holds, if there's one.
 pub type Plan {
   pub readonly today: Networks,
   pub readonly reserved: List<Reserved>,
+  pub readonly earlier: List<Entry>,
   pub readonly lines: List<Line>,
 }
   claim @lines.size == @today.lines.size
@@ -28,11 +31,17 @@ pub type Plan {
   claim every line in @today.lines {
     every route in line.routes { rules.leads_somewhere(@today.lines, line.village, route.to) }
   }
-  // Nobody who dials an old number reaches a replacement, even partway through.
+  // A published number stays with its line while that line is listed.
+  claim every entry in @earlier {
+    every at, was in @today.lines {
+      if rules.holds(entry, was) { @lines[at].number == entry.number }
+    }
+  }
+  // Nobody who dials an old or a published number reaches a replacement that's first given now.
   claim every at, now in @lines {
     if now.number != @today.lines[at].number {
-      (every other in @today.lines { not begins(now.number.bytes, other.number.bytes) })
-        and every former in @today.former_numbers { not begins(now.number.bytes, former.bytes) }
+      rules.is_held(@today.lines, @earlier, now.number)
+        or rules.was_never_used(@today, @earlier, now.number.bytes)
     }
   }
   // Only emergency codes get in the way of what handsets take for an emergency, listed or not.
@@ -56,13 +65,21 @@ pub type BrokenRule =
   | reserved
   | handset_code
   | handset_command
+  | held_number_changed
   | reused
 
 // Checks a proposal, which has a number for each line, and rewrites every reference to match it.
-pub fn approve(take today: Networks, take reserved: List<Reserved>, proposal: [Number]) -> Plan {
+pub fn approve(
+  take today: Networks,
+  take reserved: List<Reserved>,
+  take earlier: List<Entry>,
+  proposal: [Number],
+) -> Plan {
   require proposal.size == today.lines.size
   claim if succeeds {
-    identical(result.today, old today) and result.reserved == old reserved
+    identical(result.today, old today)
+      and result.reserved == old reserved
+      and result.earlier == old earlier
   }
 
   claim if succeeds {
@@ -83,10 +100,11 @@ pub fn approve(take today: Networks, take reserved: List<Reserved>, proposal: [N
     }
   }
 
-  if not replacements_are_new(today, proposal) { fail BrokenRule.reused }
+  if not keeps_held_numbers(today, earlier, proposal) { fail BrokenRule.held_number_changed }
+  if not replacements_are_new(today, earlier, proposal) { fail BrokenRule.reused }
 
   lines = List.filled_by(proposal.size, at => rewrite_line(today, proposal, at))
-  Plan { today, reserved, lines }
+  Plan { today, reserved, earlier, lines }
 }
 
 fn shares_fairly(lines: [Line], proposal: [Number]) -> Bool {
@@ -130,28 +148,45 @@ fn none_begins_another(proposal: [Number]) -> Bool {
   proposal.all(number => not begins_with_any(number.bytes[..number.size - 1], all))
 }
 
-fn replacements_are_new(today: Networks, proposal: [Number]) -> Bool {
+fn keeps_held_numbers(today: Networks, earlier: [Entry], proposal: [Number]) -> Bool {
+  require proposal.size == today.lines.size
+
+  earlier.all(entry => entry.held_line(today) is not some(at) or proposal[at] == entry.number)
+}
+
+fn replacements_are_new(today: Networks, earlier: [Entry], proposal: [Number]) -> Bool {
   require proposal.size == today.lines.size
   claim if result {
     every at, number in proposal {
       if number != today.lines[at].number {
-        (every other in today.lines { not begins(number.bytes, other.number.bytes) })
-          and every former in today.former_numbers { not begins(number.bytes, former.bytes) }
+        rules.is_held(today.lines, earlier, number)
+          or rules.was_never_used(today, earlier, number.bytes)
       }
     }
+  }
+
+  var held = Set<Text>()
+  for entry in earlier {
+    if entry.held_line(today) is not none { held.add(entry.number) }
   }
 
   var replacements = Set<List<u8>>()
   for at, number in proposal {
     invariant every done in 0..at {
-      proposal[done] == today.lines[done].number or replacements.has(proposal[done].bytes)
+      proposal[done] == today.lines[done].number
+        or held.has(proposal[done])
+        or replacements.has(proposal[done].bytes)
     }
 
-    if number != today.lines[at].number { replacements.add(number.bytes) }
+    if number != today.lines[at].number and not held.has(number) { replacements.add(number.bytes) }
   }
 
   today.lines.all(line => not begins_with_any(line.number.bytes, replacements))
     and today.former_numbers.all(number => not begins_with_any(number.bytes, replacements))
+    and earlier.all(entry => {
+      not begins_with_any(entry.number.bytes, replacements)
+        and not begins_with_any(entry.old_number.bytes, replacements)
+    })
 }
 
 fn begins_with_any(keys: [u8], beginnings: Set<List<u8>>) -> Bool {

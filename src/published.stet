@@ -1,7 +1,9 @@
 // numbers.csv, which records every number that has been published, so that a later run can hold it.
 import csv
+import ./networks { Networks }
 import ./numbers { Number }
 import ./plan { Plan }
+import ./rules
 
 pub type Status = active | retired
 
@@ -14,6 +16,15 @@ pub data Entry {
   old_number: Number,
   number: Number,
   status: Status,
+}
+
+// Returns the position of the line that keeps this row's number, if there's one.
+pub fn Entry.held_line(self, today: Networks) -> Size? {
+  claim if result is some(at) { at < today.lines.size }
+  claim every at, line in today.lines { rules.holds(self, line) == (result == at) }
+
+  if @status == :retired { return none }
+  today.find(try @village, @old_number)
 }
 
 pub fn record(merged: Plan) -> Text {

@@ -1,8 +1,9 @@
 // The rules of a shared plan, in the terms that its claims use. None of this runs.
 //
 // `before` is the villages' lines today, and `after` is the same lines under the plan.
-import ./networks { Line, Route, Target, When }
+import ./networks { Line, Networks, Route, Target, When }
 import ./numbers { Reserved }
+import ./published { Entry }
 
 pub spec fn begins(start: [u8], keys: [u8]) -> Bool {
   start.size <= keys.size and keys[..start.size] == start
@@ -68,6 +69,27 @@ pub spec fn are_one_code(a: Line, b: Line) -> Bool {
     and a.kind == b.kind
     and is_common_code(a)
     and (a.kind == :emergency or a.routes == b.routes)
+}
+
+// Whether a row of an earlier plan's numbers.csv is the active one for today's `line`.
+pub spec fn holds(entry: Entry, line: Line) -> Bool {
+  entry.status == :active and entry.village == line.village and entry.old_number == line.number
+}
+
+// Whether an earlier plan gave `number` to a line that's still listed.
+pub spec fn is_held(before: [Line], earlier: [Entry], number: Str) -> Bool {
+  any entry in earlier {
+    entry.number == number and any line in before { holds(entry, line) }
+  }
+}
+
+// Whether nobody who dials a number from the past would reach `number`, even partway through.
+pub spec fn was_never_used(today: Networks, earlier: [Entry], number: [u8]) -> Bool {
+  (every line in today.lines { not begins(number, line.number.bytes) })
+    and (every former in today.former_numbers { not begins(number, former.bytes) })
+    and every entry in earlier {
+      not begins(number, entry.number.bytes) and not begins(number, entry.old_number.bytes)
+    }
 }
 
 // Today a call stays inside its village.
