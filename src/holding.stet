@@ -1,0 +1,75 @@
+// Finds the lines that an earlier plan has numbered, and whether they can all keep those numbers.
+import ./networks { Line, Networks }
+import ./numbers { Number, Reserved }
+import ./published { Entry }
+
+// There's a reason for each line that can't keep its published number.
+pub data CantHold { reasons: List<Text> }
+
+// Returns the published number of each line, in their order, or none for a line that's new.
+pub fn held_numbers(today: Networks, earlier: [Entry]) -> List<Number?> {
+  var held: List<Number?> = List.filled(today.lines.size, none)
+  for entry in earlier {
+    if entry.held_line(today) is some(at) { held[at] = entry.number }
+  }
+
+  held
+}
+
+// Fails if holding a number would break another rule.
+pub fn check(today: Networks, reserved: [Reserved], held: [Number?]) {
+  clashes = clashes_among_fixed(today, held)
+  var reasons = List<Text>()
+  for at, line in today.lines {
+    number = held[at] else continue
+    reason = objection_to(line, number, reserved) else clashes.get(number) else continue
+    reasons.push(
+      "{today.villages[line.village].name}'s {line.number} can't keep {number}: {reason}"
+    )
+  }
+
+  if not reasons.is_empty() { fail CantHold { reasons } }
+}
+
+// Says why the line can't have that number, whatever the other lines have.
+fn objection_to(line: Line, number: Str, reserved: [Reserved]) -> Text? {
+  is_replacement = number != line.number
+  if line.kind == :emergency {
+    if is_replacement { "an emergency code never changes" } else { none }
+  } else if numbers.is_reserved(reserved, number) {
+    "it clashes with a reserved range"
+  } else if numbers.clashes_with_handset_code(number) {
+    "it clashes with 911 or 112"
+  } else if is_replacement and numbers.is_handset_command(number) {
+    "it's a handset command"
+  } else {
+    none
+  }
+}
+
+// Held numbers and emergency codes can't move. Returns each that clashes with another, and how.
+fn clashes_among_fixed(today: Networks, held: [Number?]) -> Map<Text, Text> {
+  var first_with = Map<Text, Size>(), clashes = Map<Text, Text>()
+  for at, line in today.lines {
+    if held[at] is none and line.kind != :emergency { continue }
+    number = held[at] else line.number
+    if first_with.get(number) is some(first) {
+      if not today.lines[first].can_share(line) {
+        clashes[number] = "it would be shared by lines that aren't the same"
+      }
+    } else {
+      first_with[number] = at
+    }
+  }
+
+  for number, _ in first_with {
+    for size in 1..number.size {
+      start = number[..size]
+      if not first_with.has(start) { continue }
+      clashes[number] = "it begins with {start}, which can't move"
+      clashes[start] = "it begins {number}, which can't move"
+    }
+  }
+
+  clashes
+}

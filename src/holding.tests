@@ -1,0 +1,83 @@
+import ./reading { Files }
+import ./samples { files, phones }
+
+fn refusals(given: Files) -> List<Text> {
+  input = reading.read(given)
+  held = held_numbers(input.networks, input.earlier)
+  check(input.networks, input.reserved, held) catch refusal { return refusal.reasons }
+  []
+}
+
+test "a line is held by its village and old number, and only by an active row" {
+  earlier = "b,21,421,active\nB,22,422,retired\nA,22,522,active\nB,30,30,active"
+  input = reading.read(files(phones("A:21 B:21 B:22"), groups: "B,30,G,21", earlier: earlier))
+  expect held_numbers(input.networks, input.earlier) == [none, "421", none, "30"]
+}
+
+test "each number that a new range takes is named, unless it's an emergency code" {
+  given = files(
+    phones("A:21 A:22 A:7 A:23"),
+    services: "A,66,Help,yes,21",
+    reserved: "6,6,\n700,799,",
+    earlier: "A,21,621,active\nA,22,622,active\nA,7,7,active\nA,23,23,active\nA,66,66,active",
+  )
+  expect refusals(given) == [
+    "A's 21 can't keep 621: it clashes with a reserved range",
+    "A's 22 can't keep 622: it clashes with a reserved range",
+    "A's 7 can't keep 7: it clashes with a reserved range",
+  ]
+}
+
+test "so is each that a new emergency code equals, begins or begins with" {
+  given = files(
+    phones("A:21 A:22 A:5 A:30 B:20"),
+    services: "B,42,Help,yes,20\nB,55,Help,yes,20\nB,30,Help,yes,20",
+    earlier: "A,21,421,active\nA,22,422,active\nA,5,5,active\nA,30,30,active",
+  )
+  expect refusals(given) == [
+    "A's 21 can't keep 421: it begins with 42, which can't move",
+    "A's 22 can't keep 422: it begins with 42, which can't move",
+    "A's 5 can't keep 5: it begins 55, which can't move",
+    "A's 30 can't keep 30: it would be shared by lines that aren't the same",
+  ]
+}
+
+test "a code can't become an emergency code once it has moved, or stop being one near 112" {
+  given = files(
+    phones("A:21"),
+    services: "A,66,Help,yes,21\nA,1125,Taxi,no,21\nA,77,Help,yes,21",
+    earlier: "A,66,466,active\nA,1125,1125,active\nA,77,77,active",
+  )
+  expect refusals(given) == [
+    "A's 66 can't keep 466: an emergency code never changes",
+    "A's 1125 can't keep 1125: it clashes with 911 or 112",
+  ]
+}
+
+test "a shared code is held only while it's the same for all" {
+  earlier = "A,*1,*2,active\nB,*1,*2,active"
+  alike = "A,*1,X,no,feature:y\nB,*1,X,no,feature:y\nC,*1,X,no,feature:z"
+  expect refusals(files(phones("A:21 B:21 C:21"), services: alike, earlier: earlier)) == []
+
+  services = "A,*1,X,no,feature:x\nB,*1,X,{each("no,feature:y", "no,21")}"
+  expect refusals(files(phones("A:21 B:21"), services: services, earlier: earlier)) == [
+    "A's *1 can't keep *2: it would be shared by lines that aren't the same",
+    "B's *1 can't keep *2: it would be shared by lines that aren't the same",
+  ]
+}
+
+test "rows that were edited by hand are held to the same rules" {
+  given = files(
+    phones("A:21 A:22 A:23 A:24"),
+    services: "A,*11#,X,no,21\nA,*43#,X,no,21",
+    earlier: "A,21,5,active\nA,22,5,active\nA,23,6,active\nA,24,61,active\n"
+      + "A,*11#,*21#,active\nA,*43#,*43#,active",
+  )
+  expect refusals(given) == [
+    "A's 21 can't keep 5: it would be shared by lines that aren't the same",
+    "A's 22 can't keep 5: it would be shared by lines that aren't the same",
+    "A's 23 can't keep 6: it begins 61, which can't move",
+    "A's 24 can't keep 61: it begins with 6, which can't move",
+    "A's *11# can't keep *21#: it's a handset command",
+  ]
+}
