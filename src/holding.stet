@@ -6,8 +6,29 @@ import ./published { Entry }
 // There's a reason for each line that can't keep its published number.
 pub data CantHold { reasons: List<Text> }
 
+// Returns the number that the earlier plan settles for each line, or none if it's still open.
+pub fn settle(today: Networks, reserved: [Reserved], earlier: [Entry]) -> List<Number?> {
+  held = held_numbers(today, earlier)
+  check(today, reserved, held)
+
+  var held_codes = Map<Text, List<Size>>()
+  for at, line in today.lines {
+    if held[at] is not none and line.kind is :service | :emergency {
+      held_codes.get_or_insert(line.number, []).push(at)
+    }
+  }
+
+  // A new code takes the number of a held one that it shares with, and its own if it can.
+  List.filled_by(held.size, at => {
+    if held[at] is some(number) { return number }
+    line = today.lines[at]
+    partners = (try held_codes.get(line.number)).filter(code => today.lines[code].can_share(line))
+    held[try partners.min_by(partner => held[partner] != line.number)]
+  })
+}
+
 // Returns the published number of each line, in their order, or none for a line that's new.
-pub fn held_numbers(today: Networks, earlier: [Entry]) -> List<Number?> {
+fn held_numbers(today: Networks, earlier: [Entry]) -> List<Number?> {
   var held: List<Number?> = List.filled(today.lines.size, none)
   for entry in earlier {
     if entry.held_line(today) is some(at) { held[at] = entry.number }
@@ -17,7 +38,7 @@ pub fn held_numbers(today: Networks, earlier: [Entry]) -> List<Number?> {
 }
 
 // Fails if holding a number would break another rule.
-pub fn check(today: Networks, reserved: [Reserved], held: [Number?]) {
+fn check(today: Networks, reserved: [Reserved], held: [Number?]) {
   clashes = clashes_among_fixed(today, held)
   var reasons = List<Text>()
   for at, line in today.lines {

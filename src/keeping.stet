@@ -1,17 +1,23 @@
 // Decides who keeps their number, so that as few lines as possible have to change.
 import sorted { SortedSet }
+import ./holding
 import ./networks { Kind, Networks }
 import ./numbers { Number, Reserved }
+import ./published { Entry }
 import ./space { Space }
 
 // The lines that will have one number between them. That's a single line, unless it's a code that
 // several villages share. The village and the kind are those of the first line.
 pub data Holder { number: Number, kind: Kind, village: Size, lines: List<Size> }
 
-// `space` has room for the movers' replacements.
-pub data Decision { movers: List<Holder>, space: Space }
+// `settled` has the numbers that an earlier plan decides, and none for each other line. `space` has
+// room for the movers' replacements.
+pub data Decision { settled: List<Number?>, movers: List<Holder>, space: Space }
 
-pub type Impossible = emergency_codes_clash(shorter: Text, longer: Text) | no_room
+pub type Impossible =
+  | emergency_codes_clash(shorter: Text, longer: Text)
+  | no_room
+  | no_room_beside_held
 
 Impossible is Shown {
   fn text(self) -> Text {
@@ -19,6 +25,7 @@ Impossible is Shown {
       :emergency_codes_clash(shorter, longer) =>
         "emergency code {shorter} begins emergency code {longer}, and neither may change"
       :no_room => "the reserved ranges and emergency codes leave no room for replacement numbers"
+      :no_room_beside_held => "the held numbers, reserved ranges and emergency codes leave no room for replacement numbers"
     }
   }
 }
@@ -27,8 +34,10 @@ Impossible is Shown {
 // it begins, or 0. There's one for each contender, in their order.
 data Choice { keepers: List<Holder>, margins: List<Int> }
 
-pub fn decide(today: Networks, reserved: [Reserved]) -> Decision {
-  holders = holders_of(today)
+pub fn decide(today: Networks, reserved: [Reserved], earlier: [Entry]) -> Decision {
+  settled = holding.settle(today, reserved, earlier)
+  held = SortedSet.of(settled.filter_map(number => "{try number}"))
+  holders = holders_of(today, settled)
   emergencies = holders.filter(holder => holder.kind == :emergency)
   emergency_codes = emergencies.map(holder => "{holder.number}").sorted()
   for at in 1..emergency_codes.size {
@@ -41,20 +50,27 @@ pub fn decide(today: Networks, reserved: [Reserved]) -> Decision {
     not numbers.is_reserved(reserved, holder.number)
       and not numbers.clashes_with_handset_code(holder.number)
       and not emergency_codes.any(code => numbers.clash(code, holder.number))
+      and not space.clashes_with_any(holder.number, held)
   }))
 
-  old_numbers = holders.map(holder => "{holder.number}") + today.former_numbers.map(n => "{n}")
+  old_numbers = today.lines.map(line => "{line.number}")
+    + today.former_numbers.map(number => "{number}")
+    + earlier.map(entry => "{entry.old_number}")
+    + earlier.map(entry => "{entry.number}")
   loop {
     choice = most_that_fit(contenders)
     kept = choice.keepers + copy emergencies
     kept_lines = Set.of(kept.map(holder => holder.lines[0]))
     movers = holders.filter(holder => not kept_lines.has(holder.lines[0]))
-    left = Space(reserved, old_numbers, kept.map(holder => "{holder.number}"))
-    if has_room(left, movers) { return Decision { movers, space: left } }
+    left = Space(reserved, old_numbers, kept.map(holder => "{holder.number}") + held.keys())
+    if has_room(left, movers) { return Decision { settled, movers, space: left } }
 
     // The kept numbers fill the whole plan, so one has to go, and the replacements will begin with
     // it.
-    released = cheapest_to_release(contenders, choice.margins) else fail Impossible.no_room
+    released = cheapest_to_release(contenders, choice.margins) else {
+      fail if held.is_empty() { Impossible.no_room } else { Impossible.no_room_beside_held }
+    }
+
     contenders.retain(holder => not released.starts_with(holder.number))
   }
 }
@@ -69,9 +85,11 @@ fn has_room(left: Space, movers: [Holder]) -> Bool {
   true
 }
 
-fn holders_of(today: Networks) -> List<Holder> {
+// Leaves out the lines that are settled.
+fn holders_of(today: Networks, settled: [Number?]) -> List<Holder> {
   var holders = List<Holder>(), by_number = Map<Text, List<Size>>()
   for at, line in today.lines {
+    if settled[at] is not none { continue }
     edit rivals = by_number.get_or_insert(line.number, [])
     if rivals.first_where(rival => today.lines[holders[rival].lines[0]].can_share(line))
         is some(partner) {

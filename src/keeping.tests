@@ -4,7 +4,7 @@ import ./samples { files, phones }
 // Returns the lines that have to change, as in "A:21 B:21".
 fn movers(given: Files) -> Text {
   input = reading.read(given)
-  decide(input.networks, input.reserved).movers
+  decide(input.networks, input.reserved, input.earlier).movers
     .flat_map(holder => holder.lines)
     .map(at => {
       line = input.networks.lines[at]
@@ -58,6 +58,25 @@ test "one more number changes if there'd be no room otherwise" {
   expect movers(files(phones("A:2 A:3 B:2"), reserved: reserved)) == "A:3 B:2"
   expect movers(files(phones("A:2 A:3 B:21"), reserved: reserved)) == "A:2"
   expect movers(files(phones("A:2"), reserved: "0,9,")) fails Impossible.no_room
+}
+
+test "a new line gives way to a held number, whatever its kind or its row" {
+  given = files(
+    phones("B:4 B:421 B:4215 B:22 B:21 A:21 A:22"),
+    services: "B,43,Taxi,no,22\nB,5,Mill,no,22",
+    earlier: "A,21,421,active\nA,22,5,active\nA,43,43,retired",
+  )
+  expect movers(given) == "B:4 B:421 B:4215 B:5"
+}
+
+test "a held number never moves to make room" {
+  reserved = "0,1,\n4,9,"
+  expect movers(files(phones("A:2 A:3 B:3"), reserved: reserved, earlier: "A,3,3,active"))
+    == "A:2 B:3"
+  earlier = "A,2,2,active\nA,3,3,active"
+  expect movers(
+    files(phones("A:2 A:3 B:3"), reserved: reserved, earlier: earlier)
+  ) fails Impossible.no_room_beside_held
 }
 
 type Pick = Int where 0 <= it < 24

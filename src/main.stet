@@ -7,6 +7,7 @@ import file_trees
 import io
 import printf
 import system
+import ./holding
 import ./keeping
 import ./merging { Document }
 import ./reading
@@ -92,6 +93,11 @@ fn main() -> u8 {
       io.Error(e) => return io.report(cannot_read, "oneplan: {e}")
       reading.InvalidInput(invalid) => {
         for problem in invalid.problems { print_error("{problem}") }
+        return refused
+      }
+      holding.CantHold(refusal) => {
+        for reason in refusal.reasons { print_error("oneplan: {reason}") }
+        print_error("oneplan: to let a line move, mark its row retired in numbers.csv")
         return refused
       }
       keeping.Impossible(reason) => {

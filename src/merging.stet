@@ -21,7 +21,7 @@ pub fn make_plan(files: Files) -> Plan {
   }
 
   input = reading.read(files)
-  proposal = replacing.propose(input.networks, input.reserved)
+  proposal = replacing.propose(input.networks, input.reserved, input.earlier)
   plan.approve(input.networks, input.reserved, input.earlier, proposal) catch broken {
     panic("the proposed numbers break a rule: {broken.name}")
   }

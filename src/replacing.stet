@@ -5,14 +5,16 @@
 import ./keeping { Holder }
 import ./networks { Networks }
 import ./numbers { Number, Reserved }
+import ./published { Entry }
 
 // A longer prefix is harder to learn than one changed digit.
 const max_easy_prefix = 2
 
 // Returns a number for each of the lines, in their order.
-pub fn propose(today: Networks, reserved: [Reserved]) -> List<Number> {
-  keeping.Decision { movers, space: left } = keeping.decide(today, reserved)
-  var free = copy left, proposal = today.lines.map(line => line.number)
+pub fn propose(today: Networks, reserved: [Reserved], earlier: [Entry]) -> List<Number> {
+  keeping.Decision { settled, movers, space: left } = keeping.decide(today, reserved, earlier)
+  var free = copy left
+  var proposal = List.filled_by(settled.size, at => settled[at] else today.lines[at].number)
 
   var waiting = List<Holder>()
   for mover in movers {

@@ -3,7 +3,7 @@ import ./samples { files, phones }
 
 fn proposed(given: Files) -> Text {
   input = reading.read(given)
-  propose(input.networks, input.reserved).join(" ")
+  propose(input.networks, input.reserved, input.earlier).join(" ")
 }
 
 test "each village gets one prefix, and the one with the most changes chooses first" {
@@ -55,6 +55,35 @@ test "one does if the codes run out" {
 test "codes can be merged even if all digits are reserved" {
   services = "A,*1,Balance,no,feature:b\nA,*12,Town,no,outside:1"
   expect proposed(files("A,2,,,former", services: services, reserved: "0,9,")) == "*1 *22"
+}
+
+test "a held line keeps its number, though its old one is free or a newcomer had the new one" {
+  expect proposed(files(phones("B:321 A:21") + "B,3215,,,former", earlier: "A,21,321,active"))
+    == "4321 321"
+}
+
+test "a replacement is neither number of a row that's retired, or whose line has left" {
+  earlier = "Gone,321,421,retired\nA,521,621,active"
+  expect proposed(files(phones("A:21 B:21"), earlier: earlier)) == "21 721"
+}
+
+test "a new code takes the number of a held one that it shares with" {
+  subscribers = phones("A:21 B:22 C:23")
+  services = "C,*1,X,no,feature:x\nA,*1,X,no,feature:x\nB,*1,X,no,feature:x"
+  for (earlier, codes) in [
+    ("A,*1,*2,active", "*2 *2 *2"),
+    ("A,*1,*2,active\nB,*1,*1,active", "*1 *2 *1"),
+    ("B,*1,*2,active\nA,*1,*3,active", "*3 *3 *2"),
+    ("A,*1,*2,retired", "*1 *1 *1"),
+  ] {
+    expect proposed(files(subscribers, services: services, earlier: earlier)) == "21 22 23 {codes}"
+  }
+}
+
+test "one that does something else, or had the held number, doesn't" {
+  services = "A,*1,X,no,feature:x\nB,*1,Y,no,feature:y\nB,*2,X,no,feature:x"
+  expect proposed(files(phones("A:21 B:22"), services: services, earlier: "A,*1,*2,active"))
+    == "21 22 *2 *1 *3"
 }
 
 const command_numbers =

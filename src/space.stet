@@ -25,8 +25,7 @@ pub fn Space.new(reserved: [Reserved], old_numbers: [Text], kept: [Text]) -> Spa
 // number is free, so is each one that begins with it.
 pub fn Space.is_free(self, keys: Str) -> Bool {
   not begins_any(keys, @old_numbers)
-    and not begins_any(keys, @taken)
-    and not begins_with_any(keys, @taken)
+    and not clashes_with_any(keys, @taken)
     and not numbers.is_reserved(@reserved, keys)
 }
 
@@ -109,6 +108,11 @@ pub fn has_gap_under(number: Str, among: SortedSet<Text>) -> Bool {
   }
 
   false
+}
+
+// None of the numbers may begin another.
+pub fn clashes_with_any(keys: Str, among: SortedSet<Text>) -> Bool {
+  begins_any(keys, among) or begins_with_any(keys, among)
 }
 
 // Returns true if `keys` equals or begins one of the numbers.
