@@ -6,11 +6,17 @@ import ./published { Entry }
 // There's a reason for each line that can't keep its published number.
 pub data CantHold { reasons: List<Text> }
 
-// Returns the number that the earlier plan settles for each line, or none if it's still open.
-pub fn settle(today: Networks, reserved: [Reserved], earlier: [Entry]) -> List<Number?> {
+// What an earlier plan decides: a number for each line, and a prefix for each village, or none.
+pub data Settled { numbers: List<Number?>, prefixes: List<Text?> }
+
+pub fn settle(today: Networks, reserved: [Reserved], earlier: [Entry]) -> Settled {
   held = held_numbers(today, earlier)
   check(today, reserved, held)
+  Settled { numbers: with_shared_codes(today, held), prefixes: prefixes_in(today, held) }
+}
 
+// A new code takes the number of a held one that it shares with, and its own if it can.
+fn with_shared_codes(today: Networks, held: [Number?]) -> List<Number?> {
   var held_codes = Map<Text, List<Size>>()
   for at, line in today.lines {
     if held[at] is not none and line.kind is :service | :emergency {
@@ -18,12 +24,26 @@ pub fn settle(today: Networks, reserved: [Reserved], earlier: [Entry]) -> List<N
     }
   }
 
-  // A new code takes the number of a held one that it shares with, and its own if it can.
   List.filled_by(held.size, at => {
     if held[at] is some(number) { return number }
     line = today.lines[at]
     partners = (try held_codes.get(line.number)).filter(code => today.lines[code].can_share(line))
     held[try partners.min_by(partner => held[partner] != line.number)]
+  })
+}
+
+// A village's prefix is the one that most often stands before the old number in its held numbers.
+fn prefixes_in(today: Networks, held: [Number?]) -> List<Text?> {
+  var counts = List.filled(today.villages.size, Map<Text, Int>())
+  for at, line in today.lines {
+    number = held[at] else continue
+    prefix = number.strip_suffix(line.number) else continue
+    if not prefix.is_empty() { counts[line.village].increment(prefix) }
+  }
+
+  counts.map(village => {
+    best = try village.entry_list().min_by(entry => (-entry.value, entry.key.size, entry.key[..]))
+    best.key
   })
 }
 

@@ -81,3 +81,23 @@ test "rows that were edited by hand are held to the same rules" {
     "A's *11# can't keep *21#: it's a handset command",
   ]
 }
+
+// Each change is an old number and its held one, as in "21:421".
+fn prefix_for(changes: Str) -> Text? {
+  var subscribers = "B:7", earlier = "B,7,97,active\nA,98,998,retired\nA,99,999,active\n"
+  for change in changes.words() {
+    subscribers.add(" A:{change.cut(':').0}")
+    earlier.add("A,{change.replace(":", ",")},active\n")
+  }
+
+  input = reading.read(files(phones(subscribers), earlier: earlier))
+  settle(input.networks, input.reserved, input.earlier).prefixes[1]
+}
+
+test "a village's prefix is the commonest in its held numbers, then the shorter, then the lower" {
+  expect prefix_for("21:321 22:5522 23:5523") == "55"
+  expect prefix_for("21:3321 22:522") == "5"
+  expect prefix_for("21:521 22:422 23:623") == "4"
+  expect prefix_for("21:21 22:22 23:423") == "4"
+  expect prefix_for("21:21 22:32 *1:*2") is none
+}

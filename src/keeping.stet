@@ -1,14 +1,21 @@
 // Decides who keeps their number, so that as few lines as possible have to change.
 import sorted { SortedSet }
-import ./holding
+import ./holding { Settled }
 import ./networks { Kind, Networks }
 import ./numbers { Number, Reserved }
 import ./published { Entry }
 import ./space { Space }
 
 // The lines that will have one number between them. That's a single line, unless it's a code that
-// several villages share. The village and the kind are those of the first line.
-pub data Holder { number: Number, kind: Kind, village: Size, lines: List<Size> }
+// several villages share. The village and the kind are those of the first line. `prefixes` are
+// those that its villages have from an earlier plan.
+pub data Holder {
+  number: Number,
+  kind: Kind,
+  village: Size,
+  lines: List<Size>,
+  prefixes: List<Text> = [],
+}
 
 // `settled` has the numbers that an earlier plan decides, and none for each other line. `space` has
 // room for the movers' replacements.
@@ -36,7 +43,7 @@ data Choice { keepers: List<Holder>, margins: List<Int> }
 
 pub fn decide(today: Networks, reserved: [Reserved], earlier: [Entry]) -> Decision {
   settled = holding.settle(today, reserved, earlier)
-  held = SortedSet.of(settled.filter_map(number => "{try number}"))
+  held = SortedSet.of(settled.numbers.filter_map(number => "{try number}"))
   holders = holders_of(today, settled)
   emergencies = holders.filter(holder => holder.kind == :emergency)
   emergency_codes = emergencies.map(holder => "{holder.number}").sorted()
@@ -63,7 +70,9 @@ pub fn decide(today: Networks, reserved: [Reserved], earlier: [Entry]) -> Decisi
     kept_lines = Set.of(kept.map(holder => holder.lines[0]))
     movers = holders.filter(holder => not kept_lines.has(holder.lines[0]))
     left = Space(reserved, old_numbers, kept.map(holder => "{holder.number}") + held.keys())
-    if has_room(left, movers) { return Decision { settled, movers, space: left } }
+    if has_room(left, movers) {
+      return Decision { settled: settled.numbers, movers, space: left }
+    }
 
     // The kept numbers fill the whole plan, so one has to go, and the replacements will begin with
     // it.
@@ -79,17 +88,17 @@ fn has_room(left: Space, movers: [Holder]) -> Bool {
   if left.free_prefixes(1) is not none { return true }
   var trial = copy left
   for mover in movers {
-    if trial.take_similar_code(mover.number) is none { return false }
+    if trial.take_familiar(mover.number, mover.prefixes) is none { return false }
   }
 
   true
 }
 
 // Leaves out the lines that are settled.
-fn holders_of(today: Networks, settled: [Number?]) -> List<Holder> {
+fn holders_of(today: Networks, settled: Settled) -> List<Holder> {
   var holders = List<Holder>(), by_number = Map<Text, List<Size>>()
   for at, line in today.lines {
-    if settled[at] is not none { continue }
+    if settled.numbers[at] is not none { continue }
     edit rivals = by_number.get_or_insert(line.number, [])
     if rivals.first_where(rival => today.lines[holders[rival].lines[0]].can_share(line))
         is some(partner) {
@@ -103,6 +112,10 @@ fn holders_of(today: Networks, settled: [Number?]) -> List<Holder> {
         lines: [at],
       })
     }
+  }
+
+  for edit holder in holders {
+    holder.prefixes = holder.lines.filter_map(at => settled.prefixes[today.lines[at].village])
   }
 
   holders

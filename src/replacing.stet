@@ -18,11 +18,23 @@ pub fn propose(today: Networks, reserved: [Reserved], earlier: [Entry]) -> List<
 
   var waiting = List<Holder>()
   for mover in movers {
-    if free.take_similar_code(mover.number) is some(similar) {
-      assign(edit proposal, mover, similar)
+    if free.take_familiar(mover.number, mover.prefixes) is some(familiar) {
+      assign(edit proposal, mover, familiar)
     } else {
       waiting.push(mover)
     }
+  }
+
+  // If held prefixes have used up the last free digits, one line gives them back, so that no more
+  // have to move.
+  if not waiting.is_empty() and free.free_prefixes(1) is none {
+    last = movers.last_where(mover => {
+      number = proposal[mover.lines[0]]
+      number != mover.number and numbers.is_all_digits(number)
+    }) else panic("the kept numbers leave room")
+
+    free.vacate(proposal[last.lines[0]])
+    waiting.push(last)
   }
 
   // The prefixes are set aside before any other digits are given out, so nobody is left without.

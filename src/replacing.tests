@@ -86,6 +86,56 @@ test "one that does something else, or had the held number, doesn't" {
     == "21 22 *2 *1 *3"
 }
 
+test "a new line goes behind its village's prefix, before any other prefix is chosen" {
+  earlier = "B,21,421,active"
+  expect proposed(files(phones("A:22 C:22 B:21 B:22 B:23"), earlier: earlier))
+    == "22 322 421 422 23"
+
+  // Here 422 would be the best prefix for A.
+  reserved = "0,3,\n40,41,\n43,99,"
+  expect proposed(files(phones("A:21 B:21 B:22"), reserved: reserved, earlier: earlier))
+    == "42421 421 422"
+}
+
+test "it doesn't if the result is reserved, taken or was ever somebody's" {
+  subscribers = phones("A:22 B:21 B:22")
+  earlier = "B,21,421,active\n"
+  for given in [
+    files(subscribers, reserved: "422,422,", earlier: earlier),
+    files(subscribers + "A,4225,,,former", earlier: earlier),
+    files(subscribers, earlier: earlier + "B,22,422,retired"),
+    files(subscribers, earlier: earlier + "C,422,7422,retired"),
+  ] {
+    expect proposed(given) == "22 421 322"
+  }
+
+  expect proposed(files(phones("A:22 B:21 B:22 B:225"), earlier: earlier)) == "22 421 422 3225"
+}
+
+test "a star code still changes a digit, and a shared code finds a village with a prefix" {
+  services = "A,*1,X,no,22\nB,*1,Y,no,21\nA,80,Z,no,feature:z\nB,80,Z,no,feature:z"
+  given =
+    files(phones("A:22 B:21"), services: services, reserved: "8,8,", earlier: "B,21,421,active")
+  expect proposed(given) == "22 421 *1 *2 480 480"
+}
+
+const all_but_2_421_and_422 = "0,1,\n3,3,\n5,9,\n400,420,\n423,499,"
+
+test "the last free digits go behind a held prefix only if nobody else needs them" {
+  earlier = "A,2,2,active\nB,21,421,active"
+  expect proposed(files(phones("A:2 B:21 B:22"), reserved: all_but_2_421_and_422, earlier: earlier))
+    == "2 421 422"
+  expect proposed(
+    files(phones("A:2 B:21 B:22 B:23"), reserved: all_but_2_421_and_422, earlier: earlier)
+  ) == "2 421 42222 42223"
+}
+
+test "no line moves to make room for one that fits behind its held prefix" {
+  reserved = all_but_2_421_and_422 + "\n422,422,"
+  expect proposed(files(phones("A:2 B:21 B:2#"), reserved: reserved, earlier: "B,21,421,active"))
+    == "2 421 42#"
+}
+
 const command_numbers =
   "002 004 03 04 042 05 052 06 21 30 31 33 330 331 332 333 35 351 353 43 61 62 67 76 77"
 

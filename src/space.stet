@@ -33,6 +33,17 @@ pub fn Space.occupy(edit self, keys: Str) {
   if not @taken.add(keys) { panic("only a free number is given out") }
 }
 
+pub fn Space.vacate(edit self, keys: Str) {
+  if not @taken.remove(keys) { panic("only a number that was given out is taken back") }
+}
+
+// Takes the number if it's free, and isn't a handset command.
+pub fn Space.take_exactly(edit self, keys: Str) -> Bool {
+  if not @is_free(keys) or numbers.is_handset_command(keys) { return false }
+  @occupy(keys)
+  true
+}
+
 // Takes a free number that differs from `number` in one digit, and isn't a handset command. It
 // tries the early digits first, since people know a number by its ending.
 pub fn Space.take_similar(edit self, number: Str) -> Text? {
@@ -42,20 +53,23 @@ pub fn Space.take_similar(edit self, number: Str) -> Text? {
       digit = (Int(key - '0') + step) % 10
       if at == 0 and digit == 0 { continue }
       similar = "{number[..at]}{digit}{number[at + 1..]}"
-      if @is_free(similar) and not numbers.is_handset_command(similar) {
-        @occupy(similar)
-        return similar
-      }
+      if @take_exactly(similar) { return similar }
     }
   }
 
   none
 }
 
-// A code such as *100 wouldn't look like a code behind a prefix. Returns none for a number that
-// needs one.
-pub fn Space.take_similar_code(edit self, number: Str) -> Text? {
-  if number[0].is_digit() { none } else { @take_similar(number) }
+// Takes `number` behind one of the prefixes that people already know. A code such as *100 wouldn't
+// look like a code there, so it has a digit changed. Returns none if it needs a new prefix.
+pub fn Space.take_familiar(edit self, number: Str, prefixes: [Text]) -> Text? {
+  if not number[0].is_digit() { return @take_similar(number) }
+  for prefix in prefixes {
+    longer = "{prefix}{number}"
+    if @take_exactly(longer) { return longer }
+  }
+
+  none
 }
 
 // Returns `count` free prefixes, best first, of which none begins another. The longest is as short
