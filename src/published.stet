@@ -38,7 +38,23 @@ pub fn record(merged: Plan) -> Text {
 }
 
 fn entries_of(merged: Plan) -> List<Entry> {
-  List.filled_by(merged.lines.size, at => {
+  // The active rows are just the plan's lines, so the next run holds what this one published.
+  claim merged.lines.size <= result.size and every at, entry in result {
+    if at < merged.lines.size {
+      rules.holds(entry, merged.today.lines[at]) and entry.number == merged.lines[at].number
+    } else {
+      entry.status == :retired
+    }
+  }
+
+  // No number is forgotten, so what one plan may not give out, no later one may.
+  claim every was in merged.earlier {
+    any entry in result {
+      entry.old_number == was.old_number and entry.number == was.number
+    }
+  }
+
+  active = List.filled_by(merged.lines.size, at => {
     was = merged.today.lines[at]
     Entry {
       village_name: merged.today.villages[was.village].name,
@@ -48,4 +64,12 @@ fn entries_of(merged: Plan) -> List<Entry> {
       status: :active,
     }
   })
+
+  unheld = merged.earlier.filter(entry => entry.held_line(merged.today) is none)
+  active + unheld.map(entry => Entry { ..entry, status: :retired })
+}
+
+// Returns the earlier plan's active rows whose lines have left the input.
+pub fn newly_retired(merged: Plan) -> List<Entry> {
+  merged.earlier.filter(entry => entry.status == :active and entry.held_line(merged.today) is none)
 }

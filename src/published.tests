@@ -1,6 +1,7 @@
 import ./merging
 import ./reading { Files }
 import ./samples { files, phones }
+import ./summary
 
 test "each line of each village has an active row, shared or not" {
   given = files(
@@ -20,6 +21,25 @@ test "each line of each village has an active row, shared or not" {
     B,*1,*1,active
 
     """
+}
+
+test "a row whose line has left is retired with one warning, and every retired row is carried" {
+  earlier = "Gone,30,530,retired\nA,22,422,active\nA,21,321,retired\na,21,421,active"
+  given = files(phones("A:21") + "A,22,,,former", services: "A,911,Help,yes,21", earlier: earlier)
+  merged = merging.make_plan(given)
+  expect summary.warnings(merged) == ["422 is retired, since A no longer lists 22"]
+  expect record(merged) == """
+    village,old_number,number,status
+    A,21,421,active
+    A,911,911,active
+    Gone,30,530,retired
+    A,22,422,retired
+    A,21,321,retired
+
+    """
+
+  again = merging.make_plan(Files { ..given, earlier: record(merged) })
+  expect summary.warnings(again) == [] and record(again) == record(merged)
 }
 
 type Keys = List<u8> where it.size <= 12

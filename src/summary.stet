@@ -1,6 +1,7 @@
 // What the person who runs the command is told about the plan.
 import unicode
 import ./plan { Plan }
+import ./published
 
 pub fn counts(merged: Plan) -> Text {
   var rows: List<List<Text>> = [["Village", "Kept", "Changed"]]
@@ -12,8 +13,14 @@ pub fn counts(merged: Plan) -> Text {
   unicode.format_table(rows, [:left, :right, :right])
 }
 
-// The plan doesn't guess where a village's emergency calls should go, so somebody has to decide.
 pub fn warnings(merged: Plan) -> List<Text> {
+  emergency_warnings(merged) + published.newly_retired(merged).map(entry => {
+    "{entry.number} is retired, since {entry.village_name} no longer lists {entry.old_number}"
+  })
+}
+
+// The plan doesn't guess where a village's emergency calls should go, so somebody has to decide.
+fn emergency_warnings(merged: Plan) -> List<Text> {
   emergencies = merged.lines.filter(line => line.kind == :emergency)
   if emergencies.is_empty() { return ["no village has an emergency code"] }
 
