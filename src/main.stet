@@ -1,4 +1,4 @@
-// oneplan INPUT OUTPUT [--language es|en]
+// oneplan INPUT OUTPUT [--keep PLAN] [--language es|en]
 //
 // This is the only module that touches files or the terminal.
 import cli
@@ -10,6 +10,7 @@ import system
 import ./holding
 import ./keeping
 import ./merging { Document }
+import ./published
 import ./reading
 import ./summary
 import ./wording { Language }
@@ -18,14 +19,16 @@ import ./wording { Language }
 data Options {
   // a folder with subscribers.csv, groups.csv, services.csv, forwards.csv and reserved.csv
   input: cli.File,
-  // a new folder, for the exchange's import, the directories and the list of shortcuts
+  // a new folder, for the exchange's import, the directories, the list of shortcuts and numbers.csv
   output: cli.File,
+  // an earlier output folder, whose published numbers are to stay as they are
+  keep: cli.File?,
   // the language of the pages that villagers read
   language: Language = :es,
 }
 
 Options is cli.Cli {
-  input as "INPUT", output as "OUTPUT", language as "--language"
+  input as "INPUT", output as "OUTPUT", keep as "--keep PLAN", language as "--language"
 }
 
 const refused: u8 = 1
@@ -77,10 +80,16 @@ fn run(options: Options) {
   }
 
   folder = options.input.path()
-  merged = merging.make_plan(reading.Files.load(name => io.read_text("{folder}/{name}")))
+  var files = reading.Files.load(name => io.read_text("{folder}/{name}"))
+  if options.keep is some(kept) {
+    files.earlier = io.read_text("{kept.path()}/{published.file}")
+  }
+
+  merged = merging.make_plan(files)
   save(options.output.path(), merging.documents(merged, options.language))
   for warning in summary.warnings(merged) { print_error("oneplan: warning: {warning}") }
-  Console.print(summary.counts(merged).trim_end())
+  counts = if options.keep is none { summary.counts(merged) } else { summary.rerun_counts(merged) }
+  Console.print(counts.trim_end())
 }
 
 fn main() -> u8 {

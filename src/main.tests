@@ -14,13 +14,18 @@ fn with_tool(scene: fn()) {
   })
 }
 
+fn write_input(given: reading.Files) {
+  write_file("in/subscribers.csv", given.subscribers)
+  write_file("in/groups.csv", given.groups)
+  write_file("in/services.csv", given.services)
+  write_file("in/forwards.csv", given.forwards)
+  write_file("in/reserved.csv", given.reserved)
+  if given.earlier is some(text) { write_file("before/numbers.csv", text) }
+}
+
 fn with_input(given: reading.Files, scene: fn()) {
   scenarios.run(main, autostart: false, () => {
-    write_file("in/subscribers.csv", given.subscribers)
-    write_file("in/groups.csv", given.groups)
-    write_file("in/services.csv", given.services)
-    write_file("in/forwards.csv", given.forwards)
-    write_file("in/reserved.csv", given.reserved)
+    write_input(given)
     scene()
   })
 }
@@ -219,9 +224,9 @@ test "a group and a service code make way for 911 and 112, but no emergency code
   })
 }
 
-// Returns each file in out/ with its text, in the order of their names.
-fn saved_files() -> List<(Text, Text)> {
-  io.list_names("out").map(name => ("{name}", io.read_text("out/{name}")))
+// Returns each file in the folder with its text, in the order of their names.
+fn saved_files(folder: Path = "out") -> List<(Text, Text)> {
+  io.list_names(folder).map(name => ("{name}", io.read_text("{folder}/{name}")))
 }
 
 fn by_name(documents: [Document]) -> List<(Text, Text)> {
@@ -267,5 +272,240 @@ test "any documents are saved just as they are" (texts: List<(Text, u16)>) with 
   scenarios.run(main, autostart: false, () => {
     save("out", documents)
     expect saved_files() == by_name(documents)
+  })
+}
+
+const first_phones = "Talea:2101 Talea:2102 Yaviche:2101 Yaviche:2102 Yaviche:2150 Tabaá:2101"
+
+const first_services = """
+  Talea,911,Emergencias,yes,2101
+  Yaviche,911,Emergencias,yes,2150
+  Tabaá,911,Emergencias,yes,2101
+  Talea,*100,Saldo,no,feature:balance
+  Yaviche,*100,Saldo,no,feature:balance
+
+  """
+
+fn first_lists() -> reading.Files {
+  files(phones(first_phones), services: first_services, forwards: "Yaviche,2150,busy,2101")
+}
+
+// Returns the rows of a plan's numbers.csv.
+fn recorded(plan: Str) -> List<Text> {
+  saved = read_file("{plan}/numbers.csv") else panic("the plan was saved")
+  saved.lines()[1..].map(line => "{line}")
+}
+
+// Returns those that aren't in the plan before it.
+fn added(before: Str, plan: Str) -> List<Text> {
+  recorded(plan).filter(row => not recorded(before).has(row))
+}
+
+test "a plan is held as subscribers come and go, and a village joins" with scenarios {
+  with_input(first_lists(), () => {
+    expect run_command("in plan1") == CommandResult {
+      stdout: """
+        Village  Kept  Changed
+        Talea       4        0
+        Yaviche     3        2
+        Tabaá       1        1
+
+        """,
+    }
+
+    expect recorded("plan1").size == 11
+      and recorded("plan1")[2..6] == [
+        "Yaviche,2101,32101,active",
+        "Yaviche,2102,32102,active",
+        "Yaviche,2150,2150,active",
+        "Tabaá,2101,42101,active",
+      ]
+
+    // Tabaá now has the most changes, but doesn't get Yaviche's prefix.
+    var list = "{first_phones} Tabaá:2102 Tabaá:2150 Tabaá:2203", lists = first_lists()
+    lists.subscribers = files(phones(list)).subscribers
+    write_input(lists)
+    expect run_command("in plan2 --keep plan1") == CommandResult {
+      stdout: """
+        Village  Held  Kept  Changed  Retired
+        Talea       4     0        0        0
+        Yaviche     5     0        0        0
+        Tabaá       2     1        2        0
+
+        """,
+    }
+
+    expect added("plan1", "plan2")
+      == ["Tabaá,2102,42102,active", "Tabaá,2150,42150,active", "Tabaá,2203,2203,active"]
+
+    // Lachixila joins with Oswaldo's new number, and Inés leaves.
+    list = "Lachixila:32101 Lachixila:210 Lachixila:2300 " + list.replace("Yaviche:2102", "")
+    lists.subscribers = files(phones(list)).subscribers
+    lists.groups.add("Lachixila,2203,Clínica,32101 2300")
+    lists.services.add(
+      "Lachixila,911,Emergencias,yes,2203\nLachixila,*100,Saldo,no,feature:balance"
+    )
+    write_input(lists)
+    expect run_command("in plan3 --keep plan2") == CommandResult {
+      stdout: """
+        Village    Held  Kept  Changed  Retired
+        Lachixila     0     3        3        0
+        Talea         4     0        0        0
+        Yaviche       4     0        0        1
+        Tabaá         5     0        0        0
+
+        """,
+      stderr: "oneplan: warning: 32102 is retired, since Yaviche no longer lists 2102\n",
+    }
+
+    expect added("plan2", "plan3") == [
+      "Lachixila,32101,532101,active",
+      "Lachixila,210,5210,active",
+      "Lachixila,2300,2300,active",
+      "Lachixila,2203,52203,active",
+      "Lachixila,911,911,active",
+      "Lachixila,*100,*100,active",
+      "Yaviche,2102,32102,retired",
+    ]
+    expect scenarios.holds(
+      read_file("plan3/shortcuts.txt"),
+      "\n32101  532101  Person 0  Llama a Person 5 (Yaviche)\n",
+    )
+
+    // Somebody else gets her old number, but not the one that was published.
+    lists.subscribers = files(phones("{list} Yaviche:2102")).subscribers
+    write_input(lists)
+    expect run_command("in plan4 --keep plan3") == CommandResult {
+      stdout: """
+        Village    Held  Kept  Changed  Retired
+        Lachixila     6     0        0        0
+        Talea         4     0        0        0
+        Yaviche       4     0        1        0
+        Tabaá         5     0        0        0
+
+        """,
+    }
+
+    expect added("plan3", "plan4") == ["Yaviche,2102,62102,active"]
+    expect recorded("plan4").has("Yaviche,2102,32102,retired")
+
+    lists.reserved.add("6,6,Radio")
+    write_input(lists)
+    expect run_command("in plan5 --keep plan4") == CommandResult {
+      exit_code: 1,
+      stderr: """
+        oneplan: Yaviche's 2102 can't keep 62102: it clashes with a reserved range
+        oneplan: to let a line move, mark its row retired in numbers.csv
+
+        """,
+    }
+
+    expect not io.exists("plan5")
+
+    marked = io.read_text("plan4/numbers.csv").replace("62102,active", "62102,retired")
+    write_file("plan4/numbers.csv", marked)
+    expect run_command("in plan5 --keep plan4").exit_code == 0
+    expect added("plan4", "plan5") == ["Yaviche,2102,72102,active"]
+  })
+}
+
+test "a plan isn't held if a shared code now differs, or a village has gone" with scenarios {
+  with_input(first_lists(), () => {
+    expect run_command("in plan1").exit_code == 0
+
+    var lists = first_lists()
+    lists.services =
+      lists.services.replace("Yaviche,*100,Saldo,no,feature:balance", "Yaviche,*100,Saldo,no,2150")
+    write_input(lists)
+    expect run_command("in out --keep plan1") == CommandResult {
+      exit_code: 1,
+      stderr: """
+        oneplan: Talea's *100 can't keep *100: it would be shared by lines that aren't the same
+        oneplan: Yaviche's *100 can't keep *100: it would be shared by lines that aren't the same
+        oneplan: to let a line move, mark its row retired in numbers.csv
+
+        """,
+    }
+
+    write_input(
+      files(
+        phones(first_phones.replace("Tabaá:2101", "")),
+        services: first_services.replace("Tabaá,911,Emergencias,yes,2101\n", ""),
+      )
+    )
+    expect run_command("in out --keep plan1") == CommandResult {
+      exit_code: 1,
+      stderr: "numbers.csv:7: Tabaá has active rows, but isn't in subscribers.csv\n",
+    }
+
+    expect not io.exists("out")
+  })
+}
+
+test "a held number stays though its old one is free, and a joining village shares a held code"
+    with scenarios {
+  given = files(
+    phones("Talea:2101 Yaviche:2101 Yaviche:8001 Tabaá:2203"),
+    services: """
+      Talea,911,Emergencias,yes,2101
+      Talea,*100,Saldo,no,feature:balance
+      Yaviche,911,Emergencias,yes,8001
+      Yaviche,*100,Saldo,no,feature:balance
+      Tabaá,911,Emergencias,yes,2203
+      Tabaá,*100,Saldo,no,feature:balance
+      """,
+    reserved: "*100,*199,Operador",
+    earlier: """
+      Talea,2101,2101,active
+      Talea,911,911,active
+      Talea,*100,*200,active
+      YAVICHE,8001,48001,active
+      YAVICHE,911,911,active
+      YAVICHE,*100,*200,active
+      YAVICHE,2203,2203,retired
+      """,
+  )
+  with_input(given, () => {
+    expect run_command("in out --keep before") == CommandResult {
+      stdout: """
+        Village  Held  Kept  Changed  Retired
+        Talea       3     0        0        0
+        Yaviche     3     0        1        0
+        Tabaá       0     2        1        0
+
+        """,
+    }
+
+    expect changes() == ["Talea *100 *200", "Yaviche 2101 42101", "Yaviche 8001 48001"]
+    expect recorded("out").filter(row => row.contains("*100"))
+      == ["Talea,*100,*200,active", "Yaviche,*100,*200,active", "Tabaá,*100,*200,active"]
+  })
+}
+
+test "a rerun on the same input writes the same files, and leaves the held plan alone"
+    with scenarios {
+  with_tool(() => {
+    expect run_command("in before").exit_code == 0
+    first = saved_files("before")
+    expect run_command("in out --keep before").exit_code == 0
+    expect run_command("in before --keep before").exit_code == 3
+    expect saved_files() == first and saved_files("before") == first
+  })
+}
+
+test "a plan with no numbers.csv exits with 2, and isn't taken for an empty one" with scenarios {
+  with_tool(() => {
+    write_file("before/exchange.csv", "from an older version")
+    expect run_command("in out --keep before") == CommandResult {
+      exit_code: 2,
+      stderr: "oneplan: \"before/numbers.csv\": no such file or folder\n",
+    }
+  })
+}
+
+test "whatever fails in a rerun, there's a whole plan or none" with scenarios {
+  with_tool(() => {
+    expect run_command("in before").exit_code == 0
+    check_all_or_nothing("in out --keep before")
   })
 }

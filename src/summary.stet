@@ -13,6 +13,26 @@ pub fn counts(merged: Plan) -> Text {
   unicode.format_table(rows, [:left, :right, :right])
 }
 
+// The table for a run that holds an earlier plan. Only new lines count as kept or changed.
+pub fn rerun_counts(merged: Plan) -> Text {
+  held = Set.of(merged.earlier.filter_map(entry => entry.held_line(merged.today)))
+  retired = published.newly_retired(merged)
+  var rows: List<List<Text>> = [["Village", "Held", "Kept", "Changed", "Retired"]]
+  for village, lines in merged.by_village() {
+    new_lines = lines.filter(at => not held.has(at))
+    changed = new_lines.count(at => merged.is_changed(at))
+    rows.push([
+      merged.today.villages[village].name,
+      "{lines.size - new_lines.size}",
+      "{new_lines.size - changed}",
+      "{changed}",
+      "{retired.count(entry => entry.village == village)}",
+    ])
+  }
+
+  unicode.format_table(rows, [:left, :right, :right, :right, :right])
+}
+
 pub fn warnings(merged: Plan) -> List<Text> {
   emergency_warnings(merged) + published.newly_retired(merged).map(entry => {
     "{entry.number} is retired, since {entry.village_name} no longer lists {entry.old_number}"
