@@ -92,8 +92,8 @@ fn objection_to(line: Line, number: Str, reserved: [Reserved]) -> Text? {
 fn clashes_among_fixed(today: Networks, held: [Number?]) -> Map<Text, Text> {
   var first_with = Map<Text, Size>(), clashes = Map<Text, Text>()
   for at, line in today.lines {
-    if held[at] is none and line.kind != :emergency { continue }
-    number = held[at] else line.number
+    // An emergency code has to have its own number, whatever it was given before it became one.
+    number = if line.kind == :emergency { line.number } else { held[at] else continue }
     if first_with.get(number) is some(first) {
       if not today.lines[first].can_share(line) {
         clashes[number] = "it would be shared by lines that aren't the same"

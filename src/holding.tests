@@ -54,6 +54,18 @@ test "a code can't become an emergency code once it has moved, or stop being one
   ]
 }
 
+test "whoever holds the number that such a code has to go back to is named too" {
+  given = files(
+    phones("A:66 B:21"),
+    services: "B,66,Help,yes,21",
+    earlier: "A,66,66,active\nB,66,366,active",
+  )
+  expect refusals(given) == [
+    "A's 66 can't keep 66: it would be shared by lines that aren't the same",
+    "B's 66 can't keep 366: an emergency code never changes",
+  ]
+}
+
 test "a shared code is held only while it's the same for all" {
   earlier = "A,*1,*2,active\nB,*1,*2,active"
   alike = "A,*1,X,no,feature:y\nB,*1,X,no,feature:y\nC,*1,X,no,feature:z"
