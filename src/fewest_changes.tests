@@ -2,6 +2,9 @@
 // search uses none of the program's own rules.
 import ./keeping
 import ./merging
+import ./plan { Plan }
+import ./published
+import ./reading { Files }
 import ./samples
 
 // Two `balance` codes with one number can share it, and so can two of `voicemail` or `emergency`.
@@ -75,7 +78,7 @@ fn most_kept(room: Room, undecided: [Entry], kept: [Entry], needs_digits: Bool) 
   counts.filter_map(count => count).max()
 }
 
-fn kept_by_program(room: Room, entries: [Entry]) -> Int? {
+fn files_for(room: Room, entries: [Entry]) -> Files {
   var files = samples.files("", reserved: room.reserved)
   lines = entries.flat_map(entry => {
     List.filled_by(entry.copies, nth => Entry { ..entry, village: entry.village + nth })
@@ -94,9 +97,15 @@ fn kept_by_program(room: Room, entries: [Entry]) -> Int? {
     }
   }
 
-  merged = merging.make_plan(files) catch keeping.Impossible(_) { return none }
-  merged.positions().count(at => not merged.is_changed(at))
+  files
 }
+
+fn kept_by_program(room: Room, entries: [Entry]) -> Int? {
+  merged = merging.make_plan(files_for(room, entries)) catch keeping.Impossible(_) { return none }
+  kept_in(merged)
+}
+
+fn kept_in(merged: Plan) -> Int { merged.positions().count(at => not merged.is_changed(at)) }
 
 const pool = [
   "2", "3", "22", "23", "222", "232", "33", "91", "910", "*1", "*12", "#", "11", "110", "1120",
@@ -107,22 +116,73 @@ type Pick = Int where 0 <= it < 15
 type Copies = Size where 1 <= it <= 3
 type Picks = List<(Village, Pick, Use, Copies)> where it.size <= 8
 
+fn entries_for(room: Room, picks: Picks, is_full: Bool) -> List<Entry> {
+  var entries = List<Entry>()
+  for (slot, pick, use, wanted) in picks {
+    village = slot * 3 + 1
+    copies = if use is :balance | :voicemail { wanted } else { 1 }
+    if not entries.any(entry => entry.village == village and entry.number == pool[pick]) {
+      entries.push(Entry { village, number: pool[pick], use, copies })
+    }
+  }
+
+  if is_full and room != :wide {
+    for number in room.open.words() { entries.push(Entry { village: 0, number, use: :phone }) }
+  }
+
+  entries
+}
+
 test "no other plan would keep more numbers" (picks: Picks, is_full: Bool) {
   for room in Room.all {
-    var entries = List<Entry>()
-    for (slot, pick, use, wanted) in picks {
-      village = slot * 3 + 1
-      copies = if use is :balance | :voicemail { wanted } else { 1 }
-      if not entries.any(entry => entry.village == village and entry.number == pool[pick]) {
-        entries.push(Entry { village, number: pool[pick], use, copies })
+    entries = entries_for(room, picks, is_full)
+    expect kept_by_program(room, entries) == most_kept(room, entries, [], false)
+  }
+}
+
+// Some of the entries are published first, and the others are then added.
+test "nor would one that holds the same numbers" (
+  picks: Picks,
+  is_full: Bool,
+  split: u8,
+  backward: Bool,
+) {
+  for room in Room.all {
+    var entries = entries_for(room, picks, is_full)
+    if backward { entries.reverse() }
+    count = Int(split) % (entries.size + 1)
+    first = merging.make_plan(files_for(room, entries[..count])) catch keeping.Impossible(_) {
+      continue
+    }
+
+    olds = entries[..count].map(entry => {
+      village = first.today.find_village("V{entry.village}") else panic("it's listed")
+      at = first.today.find(village, entry.number) else panic("it's listed")
+      (entry, Entry { ..entry, number: first.lines[at].number })
+    })
+
+    // A held number is in everybody's way, and only a code that shares with it may have it too.
+    held = olds.map(((_, now)) => Entry { ..now, use: :phone, copies: 0 })
+    var open = List<Entry>(), sharers_kept = 0
+    for entry in entries[count..] {
+      if olds.first_where(((was, _)) => was.number == entry.number and can_both_stay(was, entry))
+          is some((_, now)) {
+        if now.number == entry.number { sharers_kept += entry.copies }
+      } else {
+        open.push(entry)
       }
     }
 
-    if is_full and room != :wide {
-      for number in room.open.words() { entries.push(Entry { village: 0, number, use: :phone }) }
+    files = Files { ..files_for(room, entries), earlier: published.record(first) }
+    most = most_kept(room, open, held, false)
+
+    // It's refused if there's no room, or if a new emergency code clashes with a held number.
+    second = merging.make_plan(files) catch _ {
+      expect most is none
+      continue
     }
 
-    expect kept_by_program(room, entries) == most_kept(room, entries, [], false)
+    expect kept_in(second) - kept_in(first) - sharers_kept == most
   }
 }
 

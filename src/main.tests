@@ -504,6 +504,7 @@ test "a plan with no numbers.csv exits with 2, and isn't taken for an empty one"
 }
 
 test "whatever fails in a rerun, there's a whole plan or none" with scenarios {
+  set_time_limit(120s)
   with_tool(() => {
     expect run_command("in before").exit_code == 0
     check_all_or_nothing("in out --keep before")

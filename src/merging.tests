@@ -1,6 +1,8 @@
 // These tests hold the written files against the spec's words, on small and crowded networks. They
 // use none of the program's own rules.
 import csv
+import ./holding
+import ./keeping
 import ./samples
 
 const pool = [
@@ -187,7 +189,11 @@ fn clash(a: Str, b: Str) -> Bool { a.starts_with(b) or b.starts_with(a) }
 
 test "the written files keep the spec's rules" (steps: List<Step>) {
   world = build(steps)
-  output = merge(world)
+  expect_rules_kept(world, merge(world), held: [])
+}
+
+// The numbers in `held` were given by an earlier plan, so they may be somebody's old ones by now.
+fn expect_rules_kept(world: World, output: Output, held: [Text]) {
   imported = output.imported
   reserved = world.reserved.flat_map(range => range.members())
 
@@ -209,8 +215,8 @@ test "the written files keep the spec's rules" (steps: List<Step>) {
 
     if now != row.number {
       expect row.kind != "emergency"
-      expect not world.former.any(former => former.starts_with(now))
-      expect not world.rows.any(other => other.number.starts_with(now))
+      expect held.has(now) or not world.former.any(former => former.starts_with(now))
+      expect held.has(now) or not world.rows.any(other => other.number.starts_with(now))
       expect not clash(now, "911") and not clash(now, "112")
     }
   }
@@ -220,7 +226,10 @@ test "a directory has each of its village's names once, beside the number that r
   steps: List<Step>,
 ) {
   world = build(steps)
-  output = merge(world)
+  expect_true_directories(world, merge(world))
+}
+
+fn expect_true_directories(world: World, output: Output) {
   for village in Village.all {
     var expected = List<Text>()
     for line in world.lines().filter(line => line.village == village.name) {
@@ -272,7 +281,10 @@ test "the list of shortcuts has each change once, with who answers the old numbe
   steps: List<Step>,
 ) {
   world = build(steps)
-  output = merge(world)
+  expect_true_shortcuts(world, merge(world))
+}
+
+fn expect_true_shortcuts(world: World, output: Output) {
   changed = world.lines().filter(line => output.new_number(line) != line.number)
   expect output.changes.map(change => (change.village, change.was, change.name)).sorted()
     == changed.map(line => (line.village, line.number, line.name)).sorted()
@@ -280,6 +292,165 @@ test "the list of shortcuts has each change once, with who answers the old numbe
   for change in output.changes {
     expect change.outcome == outcome(world, output, change.village, change.was)
   }
+}
+
+// A row of numbers.csv.
+data Published { village: Text, was: Text, now: Text, status: Text }
+
+fn Published.is_for(self, line: Row) -> Bool {
+  @status == "active" and @village == line.village and @was == line.number
+}
+
+fn held_number(record: [Published], line: Row) -> Text? {
+  record.first_where(row => row.is_for(line))?.now
+}
+
+fn World.hold(edit self, record: [Published]) {
+  rows = record.map(row => "{row.village},{row.was},{row.now},{row.status}\n")
+  @files.earlier = "village,old_number,number,status\n{rows.join("")}"
+}
+
+fn Output.record(self) -> List<Published> {
+  csv.rows(@documents[2].text, ',')[1..].map(cells => {
+    [village, was, now, status] = cells else panic("a row has four cells")
+    Published { village, was, now, status }
+  })
+}
+
+fn are_one_code(a: Row, b: Row) -> Bool {
+  a.number == b.number
+    and a.kind == b.kind
+    and (a.kind == "emergency" or (a.to.starts_with("feature:") and a.to == b.to))
+}
+
+// The numbers that only an emergency code may clash with.
+fn World.forbidden(self) -> List<Text> {
+  @reserved.flat_map(range => range.members()) + ["911", "112"]
+}
+
+// The number of a line that can't move.
+fn fixed_number(record: [Published], line: Row) -> Text? {
+  if line.kind == "emergency" { line.number } else { held_number(record, line) }
+}
+
+fn World.can_hold(self, record: [Published], line: Row) -> Bool {
+  now = held_number(record, line) else return true
+  if line.kind == "emergency" and now != line.number { return false }
+  if line.kind != "emergency" and @forbidden().any(number => clash(number, now)) { return false }
+  @lines().all(other => {
+    theirs = fixed_number(record, other) else return true
+    other == line or not clash(now, theirs) or (now == theirs and are_one_code(line, other))
+  })
+}
+
+fn has_free_digits(start: Str, blocked: [Text]) -> Bool {
+  if blocked.any(number => start.starts_with(number)) { return false }
+  not blocked.any(number => number.starts_with(start))
+    or "0123456789".chars.any(digit => has_free_digits("{start}{digit}", blocked))
+}
+
+fn World.prefix_of(self, record: [Published], village: Str) -> Text? {
+  prefixes = @lines().filter(line => line.village == village).filter_map(line => {
+    now = try held_number(record, line)
+    if now == line.number { none } else { "{try now.strip_suffix(line.number)}" }
+  })
+
+  prefixes.min_by(prefix => (-prefixes.count(other => other == prefix), prefix.size, prefix[..]))
+}
+
+// `past` has both numbers of every row of every plan so far, whatever the last numbers.csv says.
+fn expect_plan_held(world: World, output: Output, record: [Published], past: [Text]) {
+  lines = world.lines()
+  used = past + world.former + lines.map(line => line.number)
+  taken = world.forbidden() + lines.map(line => output.new_number(line))
+  for line in lines {
+    now = output.new_number(line)
+    expect output.record().filter(row => row.is_for(line)).map(row => row.now) == [now]
+
+    shared = lines
+      .filter(other => are_one_code(line, other))
+      .filter_map(other => held_number(record, other))
+    if held_number(record, line) is some(published) {
+      expect now == published
+    } else if not shared.is_empty() {
+      expect shared.has(now) and (now == line.number) == shared.has(line.number)
+    } else if now != line.number {
+      expect not used.any(number => number.starts_with(now))
+      if world.prefix_of(record, line.village) is some(prefix)
+          and line.number[0].is_digit()
+          and not line.to.starts_with("feature:") {
+        // Either this line has it, or it can't be given out.
+        wanted = "{prefix}{line.number}"
+        expect taken.any(number => clash(number, wanted))
+          or used.any(number => number.starts_with(wanted))
+      }
+    }
+  }
+
+  left = record.filter(row => not lines.any(line => row.is_for(line)))
+  expect output.record().filter(row => not lines.any(line => row.is_for(line)))
+    == left.map(row => Published { ..row, status: "retired" })
+}
+
+type Changes = List<(Step, u8)> where it.size <= 40
+
+// A step's bits say which of the rounds it's left out of, so lines come, go, return and change
+// their names, sims, kinds and destinations.
+fn expect_history_held(changes: [(Step, u8)]) {
+  var record = List<Published>(), past = List<Text>()
+  for round in 0..4 {
+    var world =
+      build(changes.filter(((_, rounds)) => ((rounds >> round) & 1) == 0).map(((step, _)) => step))
+    world.hold(record)
+
+    stuck = world.lines().filter(line => not world.can_hold(record, line))
+    if not stuck.is_empty() {
+      var named = List<Text>()
+      _ = make_plan(world.files) catch holding.CantHold(refusal) {
+        named = refusal.reasons.map(reason => "{reason.cut(':').0}")
+      }
+
+      expect named.sorted()
+        == stuck
+          .map(line => {
+            "{line.village}'s {line.number} can't keep {held_number(record, line) else ""}"
+          })
+          .sorted()
+
+      // Retiring them by hand has to be enough.
+      for edit row in record {
+        if stuck.any(line => row.is_for(line)) { row.status = "retired" }
+      }
+
+      world.hold(record)
+    }
+
+    output = merge(world) catch keeping.Impossible(_) {
+      fixed = world.lines().filter_map(line => fixed_number(record, line))
+      expect not has_free_digits("", world.forbidden() + fixed)
+      continue
+    }
+
+    expect_rules_kept(world, output, world.lines().filter_map(line => held_number(record, line)))
+    expect_true_directories(world, output)
+    expect_true_shortcuts(world, output)
+    expect_plan_held(world, output, record, past)
+
+    record = output.record()
+    past.append(record.flat_map(row => [row.was, row.now]))
+    world.hold(record)
+    expect merge(world).documents == output.documents
+  }
+}
+
+test "plan after plan holds its numbers, or names just those that it can't" (changes: Changes) {
+  expect_history_held(changes)
+}
+
+// 2 and 36 are published, and then all else is reserved. Generated changes seldom get that far.
+test "held numbers may leave no room" {
+  reservations = [0, 1, 2, 5, 6].map(range => (Step.reserve(u8(range)), u8(1)))
+  expect_history_held(reservations + [(:phone(:a, 0), 0), (:phone(:a, 18), 0)])
 }
 
 const example = embed "../example/"
