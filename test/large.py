@@ -9,6 +9,11 @@ import subprocess
 PROGRAM = os.environ["PROGRAM"]
 
 
+def run(*arguments):
+    done = subprocess.run([PROGRAM, *arguments], capture_output=True, text=True)
+    assert done.returncode == 0, done.stderr[:1000]
+
+
 def write(path, header, rows):
     with open(path, "w", newline="") as file:
         csv.writer(file).writerows([header.split(), *rows])
@@ -37,7 +42,31 @@ def check_pages(folder, new):
     assert sorted(listed) == sorted((*line, now) for line, now in new.items()), "numbers.csv"
 
 
-def merge(name, numbers_by_village, reserved):
+def published(folder):
+    with open(f"{folder}/numbers.csv", newline="") as file:
+        return list(csv.DictReader(file))
+
+
+def check_held(folder, earlier, new):
+    """Returns the lines that are held. `new` has the number for each village and old number."""
+    rows = published(earlier)
+    active = {(r["village"], r["old_number"]): r["number"] for r in rows if r["status"] == "active"}
+    past = {row[column] for row in rows for column in ["old_number", "number"]}
+    for (village, was), now in new.items():
+        if (village, was) in active:
+            assert now == active[village, was], f"{village}'s {was} wasn't held"
+        else:
+            assert now == was or now not in past, f"{now} was given out again"
+
+    assert [row for row in published(folder) if row["status"] == "retired"] == [
+        {**row, "status": "retired"}
+        for row in rows
+        if row["status"] == "retired" or (row["village"], row["old_number"]) not in new
+    ], "a retired row was lost"
+    return active
+
+
+def merge(name, numbers_by_village, reserved, keep=None):
     """Returns the length of the longest new number. The first number of a village is a group."""
     rng = random.Random(1)
     phones, groups, services, forwards, before = [], [], [], [], {}
@@ -60,7 +89,7 @@ def merge(name, numbers_by_village, reserved):
     write(f"{name}/services.csv", "village code name emergency to", services)
     write(f"{name}/forwards.csv", "village from when to", forwards)
     write(f"{name}/reserved.csv", "first last purpose", [[*ends, ""] for ends in reserved])
-    subprocess.run([PROGRAM, name, f"{name}-plan"], check=True, stdout=subprocess.DEVNULL)
+    run(name, f"{name}-plan", *(["--keep", f"{keep}-plan"] if keep else []))
 
     with open(f"{name}-plan/exchange.csv", newline="") as file:
         rows = list(csv.DictReader(file))
@@ -76,8 +105,10 @@ def merge(name, numbers_by_village, reserved):
     dialable = sorted(["911", *(now for (_, was), now in new.items() if was != "911")])
     assert not any(b.startswith(a) for a, b in zip(dialable, dialable[1:])), "numbers clash"
     old = {was for _, was in before}
-    for (_, was), now in new.items():
-        assert now == was or (was != "911" and now not in old), f"{was} became {now}"
+    held = check_held(f"{name}-plan", f"{keep}-plan", new) if keep else {}
+    for (village, was), now in new.items():
+        is_unused = now not in old or (village, was) in held
+        assert now == was or (was != "911" and is_unused), f"{was} became {now}"
         assert not any(first <= now[: len(first)] <= last for first, last in reserved), now
     check_pages(f"{name}-plan", new)
     return max(map(len, dialable))
@@ -89,6 +120,15 @@ def span(first, last):
 
 # Every village counts up from the same number, so nearly all have to change.
 assert merge("same", [span(2000, 3999)] * 50, [("0", "0"), ("8000", "8999")]) == 6
+
+# A rerun changes nothing.
+run("same", "again", "--keep", "same-plan")
+for file in os.listdir("same-plan"):
+    assert read(f"again/{file}") == read(f"same-plan/{file}"), f"{file} changed"
+
+# Each village loses and gains a tenth, and one joins that has another's published numbers.
+later = [span(2200, 4199)] * 50 + [span(52000, 53999)]
+merge("later", later, [("0", "0"), ("8000", "8999")], keep="same")
 
 # Numbers are scattered, so there are no short prefixes, and one digit changes instead.
 scattered = [random.Random(seed).sample(span(20000, 89999), 1000) for seed in range(20)]
