@@ -165,11 +165,7 @@ fn replacements_are_new(today: Networks, earlier: [Entry], proposal: [Number]) -
     }
   }
 
-  var held = Set<Text>()
-  for entry in earlier {
-    if entry.held_line(today) is not none { held.add(entry.number) }
-  }
-
+  held = numbers_held(today, earlier)
   var replacements = Set<List<u8>>()
   for at, number in proposal {
     invariant every done in 0..at {
@@ -187,6 +183,19 @@ fn replacements_are_new(today: Networks, earlier: [Entry], proposal: [Number]) -
       not begins_with_any(entry.number.bytes, replacements)
         and not begins_with_any(entry.old_number.bytes, replacements)
     })
+}
+
+fn numbers_held(today: Networks, earlier: [Entry]) -> Set<Text> {
+  claim every number in result { rules.is_held(today.lines, earlier, number) }
+
+  var held = Set<Text>()
+  for entry in earlier {
+    invariant every number in held { rules.is_held(today.lines, earlier, number) }
+
+    if entry.held_line(today) is not none { held.add(entry.number) }
+  }
+
+  held
 }
 
 fn begins_with_any(keys: [u8], beginnings: Set<List<u8>>) -> Bool {

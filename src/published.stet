@@ -41,7 +41,9 @@ fn entries_of(merged: Plan) -> List<Entry> {
   // The active rows are just the plan's lines, so the next run holds what this one published.
   claim merged.lines.size <= result.size and every at, entry in result {
     if at < merged.lines.size {
-      rules.holds(entry, merged.today.lines[at]) and entry.number == merged.lines[at].number
+      rules.holds(entry, merged.today.lines[at])
+        and entry.village_name == merged.today.villages[merged.lines[at].village].name
+        and entry.number == merged.lines[at].number
     } else {
       entry.status == :retired
     }
