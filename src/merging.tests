@@ -396,8 +396,8 @@ type Changes = List<(Step, u8)> where it.size <= 40
 
 // A step's bits say which of the rounds it's left out of, so lines come, go, return and change
 // their names, sims, kinds and destinations.
-fn expect_history_held(changes: [(Step, u8)]) {
-  var record = List<Published>(), past = List<Text>()
+fn expect_history_held(changes: [(Step, u8)], take first: List<Published> = []) {
+  var record = first, past = record.flat_map(row => [row.was, row.now])
   for round in 0..4 {
     var world =
       build(changes.filter(((_, rounds)) => ((rounds >> round) & 1) == 0).map(((step, _)) => step))
@@ -445,6 +445,26 @@ fn expect_history_held(changes: [(Step, u8)]) {
 
 test "plan after plan holds its numbers, or names just those that it can't" (changes: Changes) {
   expect_history_held(changes)
+}
+
+type Edits = List<(Village, Pick, Pick, Bool, Bool)> where it.size <= 20
+
+test "so does one that starts from any rows that were typed by hand" (
+  changes: Changes,
+  edits: Edits,
+) {
+  var typed = List<Published>()
+  for (village, was, other, is_prefix, is_active) in edits {
+    if typed.any(row => row.village == village.name and row.was == pool[was]) { continue }
+    typed.push(Published {
+      village: village.name,
+      was: pool[was],
+      now: if is_prefix { "{pool[other]}{pool[was]}" } else { "{pool[other]}" },
+      status: if is_active { "active" } else { "retired" },
+    })
+  }
+
+  expect_history_held(changes, typed)
 }
 
 // 2 and 36 are published, and then all else is reserved. Generated changes seldom get that far.
