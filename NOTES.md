@@ -12,7 +12,7 @@ None.
    held code.
 5. Nobody has a number in a reserved range, unless it's an emergency code.
 6. No more numbers change than have to, and every one that does is on the list. With `--keep`, that
-   counts the new lines. The one known exception is when codes with * or # run out, as decided below.
+   counts the new lines. The one known exception is when codes with * or # run out, as below.
 7. I get the whole plan or none of it, and no file of mine is overwritten. A run that exits with 0
    has saved every file of the plan, whole.
 8. My replacement is never a handset command. README.md lists them.

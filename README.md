@@ -69,6 +69,46 @@ and then `*` or `#`. Anything may follow.
 A village that already has one as its code keeps it on the same terms as any other code. Any others
 that local handsets take go in reserved.csv, up to their last digit: `*#07,*#07` covers `*#07#`.
 
+## Running it again
+Once the directories are printed, give `--keep` the folder of the last plan that you published.
+The input is still every village's whole lists, in their old numbers. Here Tabaá adds two phones:
+
+    cp -r example tmp/lists
+    echo 'Tabaá,2102,Alicia Ruiz,334070000000305,' >> tmp/lists/subscribers.csv
+    echo 'Tabaá,2151,Noé Vargas,334070000000306,' >> tmp/lists/subscribers.csv
+    tmp/oneplan tmp/lists tmp/plan2 --keep tmp/plan
+
+They get 52102 and 52151, and nobody else's number changes:
+
+    oneplan: warning: emergency code 066 won't connect from Yaviche, Tabaá
+    Village  Held  Kept  Changed  Retired
+    Talea      10     0        0        0
+    Yaviche     9     0        0        0
+    Tabaá       8     0        2        0
+
+Only that folder's numbers.csv is read, like any input file. The import and the pages cover the
+whole plan, and still compare with the old numbers. If the input and the language haven't changed,
+neither has any file.
+
+- **Held.** A line whose village and old number have an `active` row keeps that row's number,
+  whatever its name, sim or destinations now are, and even if a joining village has that number.
+- **Kept and Changed** count the other lines, which are new. A new service code that shares with a
+  held one takes its number. The rest keep their own as above, unless it equals, begins or begins
+  with a held number. One that moves and begins with a digit goes behind its village's prefix, if
+  the result is free. That's the commonest prefix among its held numbers: the shorter on a tie,
+  then the lower.
+- **Retired** counts the rows whose lines have left the input since that plan, and each gets a
+  warning. They stay in every later numbers.csv as `retired`, and neither of their numbers is ever
+  given out as a replacement. A line that comes back is new.
+
+The run is refused if numbers.csv has a bad row or two active rows for one line, or if a village
+with active rows isn't in subscribers.csv. It's also refused if a number can't be held, as when it's
+in a new reserved range or in the way of a new emergency code, or is a shared code that's no longer
+the same for all. Each such number is named.
+
+**Marking a row `retired` by hand frees its line to move.** The line is then new. Don't delete the
+row, or its number could be given to somebody else.
+
 ## How sure it is
 **Proved,** of the text of exchange.csv, for every plan that's accepted (src/import_rules.stet):
 - A call to a new number goes the same way as one to the old number does today, and ends at the same
@@ -77,34 +117,46 @@ that local handsets take go in reserved.csv, up to their last digit: `*#07,*#07`
 - The file is valid CSV, and each row is a route of one of the plan's lines, so the rules below are
   true of its numbers too.
 
+**Proved,** of the rows that go into numbers.csv (src/published.stet):
+- The active ones are just the plan's lines, each with its village, its old number and its number.
+- Both numbers of every row of the kept plan are still there.
+
 **Proved,** of a run that exits with 0, other than one that only prints help (src/main.stet):
-- It has handed exchange.csv, shortcuts.txt and a directory for each village over to be saved, each
-  under its own name, and neither those files nor their folder failed to save.
+- It has handed exchange.csv, shortcuts.txt, numbers.csv and a directory for each village over to be
+  saved, each under its own name, and neither those files nor their folder failed to save.
 
 **Checked on every run,** before anything is written. It's proved that no plan gets past the check
 unless these hold (src/plan.stet):
 - No number equals or begins another, except that villages may share an emergency code, or a service
   code that does the same for all of them.
 - No emergency code changes.
-- No replacement equals or begins a current or former number that the input lists, in any village.
+- A line that has an active row in the kept plan has that row's number.
+- No replacement equals or begins a current or former number that the input lists, in any village,
+  or either number of any row of the kept plan. That leaves out a number that's held, which only its
+  own line and the codes that share with it can have.
 - Only an emergency code equals, begins or begins with 911 or 112, whether or not a village lists
   them.
 - No replacement is one of the handset commands above.
 - Only an emergency code equals, begins or begins with a number in a reserved range.
 
-**Where the proofs stop.** They start from the networks and ranges as they were read, and end where
-the text is handed over to be saved. They suppose an exchange that routes as "What it writes" says,
-and the import hasn't been tried on a real one. They don't say that a run finishes, or finds a plan.
+**Where the proofs stop.** They start from the networks, ranges and kept rows as they were read, and
+end where the text is handed over to be saved. They suppose an exchange that routes as "What it
+writes" says, and the import hasn't been tried on a real one. They don't say that a run finishes, or
+finds a plan.
 
 **Only tested:**
 - Reading the input, including which spellings are one village, and finding a plan if there is one.
 - That no more numbers change than have to. Small cases are compared with trying every choice, with
-  shared codes, emergency codes, reserved ranges and full plans. That leaves out a plan whose star
-  codes run out as well as its digits, where a cleverer search might keep one more number, or find
-  a plan for an input that's refused.
+  shared codes, emergency codes, reserved ranges, held numbers and full plans. That leaves out a
+  plan whose codes with * or # run out as well as its digits, where a cleverer search might keep one
+  more number, or find a plan for an input that's refused.
+- Writing those rows as numbers.csv and reading them back, which is what links one plan to the next.
+  Generated lists go through four plans in a row, some from rows typed by hand. That tests which
+  numbers a refusal names, shared codes, prefixes, and that an unchanged rerun changes no file.
 - The directories and shortcuts.txt. On generated networks, each name, number and "who answers" is
   held against the input and the import.
 - The counts and warnings that are printed.
 - That each saved file has all of its text, byte for byte, and that the folder has no other file.
 - That a crash or a full disk leaves a whole output folder or none, and that no file is overwritten.
-- That 100,000 subscribers can be merged. Timed by hand, it takes under a second.
+- That 100,000 subscribers can be merged. Timed by hand, it takes about a second, and a little more
+  with `--keep`.
