@@ -83,4 +83,4 @@ And these, about `--keep`:
   while another still needs a number, the last of them gets an ordinary replacement.
 - In numbers.csv, the status can't be left empty. The active rows are written in the order of the
   input, and then the retired ones, as they were spelled and ordered.
-- A village that has only retired rows needn't be in subscribers.csv, and its rows are still carried.
+- A village that has only retired rows needn't be in subscribers.csv. Its rows are still carried.

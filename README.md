@@ -109,6 +109,9 @@ the same for all. Each such number is named.
 **Marking a row `retired` by hand frees its line to move.** The line is then new. Don't delete the
 row, or its number could be given to somebody else.
 
+If a printed plan is older than numbers.csv, run its own lists again without `--keep`, check that
+exchange.csv is the same, and keep that folder.
+
 ## How sure it is
 **Proved,** of the text of exchange.csv, for every plan that's accepted (src/import_rules.stet):
 - A call to a new number goes the same way as one to the old number does today, and ends at the same
