@@ -1,7 +1,12 @@
 # Notes
 
 ## Open questions
-None.
+- **What if a number can't go behind its village's chosen prefix,** because the result is reserved,
+  in the way of another number, or was once somebody's? The ticket for `--prefix` doesn't say, and
+  rules 1, 4, 5, 9, 11 and 13 come first. For now that line alone gets an ordinary replacement and a
+  warning. The run could be refused instead, so that the village votes again.
+- **May a village choose another's held prefix?** For now it may, and the other's new lines then get
+  a newly picked one, since a choice is set aside.
 
 ## Rules that must always hold
 1. No number that I can dial equals or begins another.
@@ -23,6 +28,8 @@ None.
 11. No number that was ever published, however many plans ago, is given to somebody else as a
     replacement. So each plan's numbers.csv carries all the retired rows of the one that it kept.
 12. If I rerun with `--keep`, and the input and language haven't changed, neither has any file.
+13. Choosing a prefix never makes more numbers change. Nor does it leave me without a plan that I'd
+    have had otherwise.
 
 ## Other rules
 The owner has decided these:
@@ -58,11 +65,13 @@ The rest are our own choices:
 - A former number doesn't stop someone in another village from keeping the same number. Nor does a
   retired one stop any new line from keeping its own.
 - The village with the most numbers to put behind one prefix gets the best one. A replacement only
-  begins with 0 if its old number or its village's held prefix did, or if nothing else is free.
+  begins with 0 if its old number or its village's held or chosen prefix did, or if nothing else is
+  left.
 - If something has to move, and the kept numbers leave no all-digit number free, as few more as
   possible move to make room. If reserved ranges, emergency codes and held numbers leave none, the
   input is refused. Neither happens if each that moves finds a free code in its turn: one that's a
-  digit away for a code such as *20, or behind its village's held prefix for one such as 20#.
+  digit away for a code such as *20, or behind its village's held or chosen prefix for one such as
+  20#.
 - CSV files may use commas, semicolons or tabs. Columns may be in any order, and others are ignored.
 - A quoted cell may have line breaks. But its row is refused if two of its lines each have enough
   separators to be a whole row, since that's what a pair of stray quotes looks like.
@@ -84,3 +93,20 @@ And these, about `--keep`:
 - In numbers.csv, the status can't be left empty. The active rows are written in the order of the
   input, and then the retired ones, as they were spelled and ordered.
 - A village that has only retired rows needn't be in subscribers.csv. Its rows are still carried.
+
+And these, about `--prefix`:
+- The value is cut at its first `=`. A name with no letter or digit is a wrong form. Two spellings of
+  one village count as giving it twice.
+- A choice may begin with 0, or begin another choice, as 7 does 72.
+- Choices are served before held prefixes. If two lines would clash behind them, the one with the
+  longer old number goes there, and on a tie the one that's read first.
+- A shared code tries each of its villages' choices in turn, and then no held prefix. A new code that
+  shares with a held one takes the held number, whatever was chosen.
+- No other new replacement equals, begins or begins with a choice, even one that has a digit changed
+  or would go behind a held prefix. A number that's kept or held may. A code such as # that has no
+  digit to change goes behind a picked prefix.
+- If the only free digits are behind choices, none is set aside. If the lines that follow a choice
+  would take the last of them while another still needs a number, the last of those lines gets an
+  ordinary replacement.
+- If no digits are free, and codes such as 20# all fit behind held prefixes but not behind the
+  choices, the choices are passed over.
