@@ -1,4 +1,5 @@
 // Inputs for the tests of several modules.
+import ./choosing { Choice }
 import ./reading { Files }
 
 // Puts each file's header above its rows.
@@ -25,4 +26,9 @@ pub fn phones(list: Str) -> Text {
   var rows = ""
   for at, phone in list.words().list() { rows.add("{phone.replace(":", ",")},Person {at},{at},\n") }
   rows
+}
+
+// Returns the choices for a list such as "A=7 B=55".
+pub fn choices(list: Str) -> List<Choice> {
+  choosing.parse(list.words().map(word => ("{word.cut('=').0}", "{word.cut('=').1 else ""}")))
 }

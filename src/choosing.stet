@@ -1,0 +1,50 @@
+// The prefixes that villages have chosen for themselves, with --prefix VILLAGE=DIGITS.
+import ./networks { Networks }
+import ./numbers { Number }
+
+// `key` is what all spellings of the village's name have in common.
+pub data Choice { village: Text, key: Text, prefix: Number }
+
+pub data BadChoice { message: Text }
+
+pub data UnknownVillages { names: List<Text> }
+
+const max_digits = 3
+
+// Each value is a village and its digits, as they were typed.
+pub fn parse(values: [(Text, Text)]) -> List<Choice> {
+  var choices = List<Choice>()
+  for (village, digits) in values {
+    key = networks.village_key(village)
+    if key.is_empty() or not numbers.is_all_digits(digits) or digits.size > max_digits {
+      fail BadChoice {
+        message: "takes a village and one to three digits, and not \"{village}={digits}\"",
+      }
+    }
+
+    if choices.any(other => other.key == key) {
+      fail BadChoice { message: "was given twice for {village}" }
+    }
+
+    if choices.first_where(other => other.prefix == digits) is some(other) {
+      fail BadChoice { message: "gives {digits} to both {other.village} and {village}" }
+    }
+
+    choices.push(Choice { village, key, prefix: digits })
+  }
+
+  choices
+}
+
+// A misspelled village's vote would otherwise be lost.
+pub fn check_villages(today: Networks, choices: [Choice]) {
+  unknown = choices.filter(choice => not today.villages.any(village => village.key == choice.key))
+  if not unknown.is_empty() {
+    fail UnknownVillages { names: unknown.map(choice => choice.village) }
+  }
+}
+
+// Returns what each village chose, in their order, or none for one that didn't.
+pub fn by_village(today: Networks, choices: [Choice]) -> List<Number?> {
+  today.villages.map(village => choices.first_where(choice => choice.key == village.key)?.prefix)
+}

@@ -1,0 +1,40 @@
+import ./reading
+import ./samples { choices, files, phones }
+
+test "a choice is one to three digits, and keeps its zeros" {
+  expect choices("A=7 B=07 C=007 D=72").map(choice => "{choice.prefix}") == ["7", "07", "007", "72"]
+
+  (village, digits) = each(
+    ("A", ""),
+    ("A", "1234"),
+    ("A", "7*"),
+    ("A", "#"),
+    ("A", "+7"),
+    ("A", " 7"),
+    ("A", "٧"),
+    ("A", "7=8"),
+    ("", "7"),
+    ("..", "7"),
+  )
+  expect parse([(village, digits)]) fails BadChoice {
+    message: "takes a village and one to three digits, and not \"{village}={digits}\"",
+  }
+}
+
+test "a village chooses once, however it's spelled, and no two choose the same" {
+  expect choices("Tabaá=7 B=5 TABAA={each(7, 8)}") fails BadChoice {
+    message: "was given twice for TABAA",
+  }
+
+  expect choices("A=7 B=5 C=7") fails BadChoice { message: "gives 7 to both A and C" }
+}
+
+test "a village is matched as in the input files, and each that isn't there is named" {
+  today = reading.read(files(phones("Talea:21 Tabaá:21") + "San Juan,21,,,former")).networks
+  known = choices("san-juan=8 TABAA=55")
+  expect check_villages(today, known) succeeds
+  expect by_village(today, known) == [none, "55", "8"]
+  expect check_villages(today, choices("Yaee=6 Talea=7 Taba=8")) fails UnknownVillages {
+    names: ["Yaee", "Taba"],
+  }
+}
