@@ -1,5 +1,6 @@
 // Decides who keeps their number, so that as few lines as possible have to change.
 import sorted { SortedSet }
+import ./choosing { Choice }
 import ./holding { Settled }
 import ./networks { Kind, Networks }
 import ./numbers { Number, Reserved }
@@ -8,17 +9,19 @@ import ./space { Space }
 
 // The lines that will have one number between them. That's a single line, unless it's a code that
 // several villages share. The village and the kind are those of the first line. `prefixes` are
-// those that its villages have from an earlier plan.
+// those that its villages have from an earlier plan, or with `has_choice`, those that they chose.
 pub data Holder {
   number: Number,
   kind: Kind,
   village: Size,
   lines: List<Size>,
   prefixes: List<Text> = [],
+  has_choice: Bool = false,
 }
 
 // `settled` has the numbers that an earlier plan decides, and none for each other line. `space` has
-// room for the movers' replacements.
+// room for the movers' replacements, if they take their turns in order. Those that have a choice
+// come first.
 pub data Decision { settled: List<Number?>, movers: List<Holder>, space: Space }
 
 pub type Impossible =
@@ -39,9 +42,14 @@ Impossible is Shown {
 
 // A contender's margin is how many more lines it keeps than the best choice among the numbers that
 // it begins, or 0. There's one for each contender, in their order.
-data Choice { keepers: List<Holder>, margins: List<Int> }
+data Fit { keepers: List<Holder>, margins: List<Int> }
 
-pub fn decide(today: Networks, reserved: [Reserved], earlier: [Entry]) -> Decision {
+pub fn decide(
+  today: Networks,
+  reserved: [Reserved],
+  earlier: [Entry],
+  choices: [Choice],
+) -> Decision {
   settled = holding.settle(today, reserved, earlier)
   held = SortedSet.of(settled.numbers.filter_map(number => "{try number}"))
   holders = holders_of(today, settled)
@@ -65,18 +73,24 @@ pub fn decide(today: Networks, reserved: [Reserved], earlier: [Entry]) -> Decisi
     + earlier.map(entry => "{entry.old_number}")
     + earlier.map(entry => "{entry.number}")
   loop {
-    choice = most_that_fit(contenders)
-    kept = choice.keepers + copy emergencies
+    fit = most_that_fit(contenders)
+    kept = fit.keepers + copy emergencies
     kept_lines = Set.of(kept.map(holder => holder.lines[0]))
     movers = holders.filter(holder => not kept_lines.has(holder.lines[0]))
     left = Space(reserved, old_numbers, kept.map(holder => "{holder.number}") + held.keys())
+    following = with_choices(today, choices, movers)
+    if has_room(left, following) {
+      return Decision { settled: settled.numbers, movers: following, space: left }
+    }
+
+    // No number moves for the sake of a choice, so the held prefixes are tried too.
     if has_room(left, movers) {
       return Decision { settled: settled.numbers, movers, space: left }
     }
 
     // The kept numbers fill the whole plan, so one has to go, and the replacements will begin with
     // it.
-    released = cheapest_to_release(contenders, choice.margins) else {
+    released = cheapest_to_release(contenders, fit.margins) else {
       fail if held.is_empty() { Impossible.no_room } else { Impossible.no_room_beside_held }
     }
 
@@ -92,6 +106,24 @@ fn has_room(left: Space, movers: [Holder]) -> Bool {
   }
 
   true
+}
+
+// Gives the movers their villages' choices in place of any held prefixes, and the first turns. Of
+// those the longer go first, since a short number could keep out many that it begins.
+fn with_choices(today: Networks, choices: [Choice], movers: [Holder]) -> List<Holder> {
+  chosen = choosing.by_village(today, choices)
+  var followers = List<Holder>(), others = List<Holder>()
+  for mover in movers {
+    prefixes = mover.lines.filter_map(at => "{try chosen[today.lines[at].village]}")
+    if mover.number[0].is_digit() and not prefixes.is_empty() {
+      followers.push(Holder { ..mover, prefixes, has_choice: true })
+    } else {
+      others.push(mover)
+    }
+  }
+
+  followers.sort_by(follower => -follower.number.size)
+  followers + others
 }
 
 // Leaves out the lines that are settled.
@@ -133,7 +165,7 @@ fn strongest_for_each_number(take holders: List<Holder>) -> List<Holder> {
 
 // Each number competes with the best choice among those that it begins, and wins a tie. They come
 // right after it in order, so going backward leaves them at the end of `keepers`.
-fn most_that_fit(contenders: [Holder]) -> Choice {
+fn most_that_fit(contenders: [Holder]) -> Fit {
   var keepers = List<Holder>(), margins = List.filled(contenders.size, 0)
   for at, holder in reverse contenders {
     var first_rival = keepers.size
@@ -149,7 +181,7 @@ fn most_that_fit(contenders: [Holder]) -> Choice {
     }
   }
 
-  Choice { keepers, margins }
+  Fit { keepers, margins }
 }
 
 // Freeing a number also rules out those that begin it, so it costs all of their margins. Of those

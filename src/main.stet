@@ -7,6 +7,7 @@ import file_trees
 import io
 import printf
 import system
+import ./choosing
 import ./holding
 import ./keeping
 import ./merging { Document }
@@ -102,6 +103,13 @@ fn main() -> u8 {
       io.Error(e) => return io.report(cannot_read, "oneplan: {e}")
       reading.InvalidInput(invalid) => {
         for problem in invalid.problems { print_error("{problem}") }
+        return refused
+      }
+      choosing.UnknownVillages(unknown) => {
+        for name in unknown.names {
+          print_error("oneplan: {name} chose a prefix, but isn't in subscribers.csv")
+        }
+
         return refused
       }
       holding.CantHold(refusal) => {

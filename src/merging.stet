@@ -1,4 +1,5 @@
 // The whole job, from the input's text to the output's.
+import ./choosing { Choice }
 import ./directories
 import ./exchange
 import ./plan { Plan }
@@ -10,7 +11,7 @@ import ./wording { Language }
 
 pub data Document { name: Text, text: Text }
 
-pub fn make_plan(files: Files) -> Plan {
+pub fn make_plan(files: Files, choices: [Choice] = []) -> Plan {
   // A Plan's rules only speak of the networks, ranges and earlier rows that it has, so those have
   // to be the ones that were read.
   claim if succeeds {
@@ -21,7 +22,8 @@ pub fn make_plan(files: Files) -> Plan {
   }
 
   input = reading.read(files)
-  proposal = replacing.propose(input.networks, input.reserved, input.earlier)
+  choosing.check_villages(input.networks, choices)
+  proposal = replacing.propose(input.networks, input.reserved, input.earlier, choices)
   plan.approve(input.networks, input.reserved, input.earlier, proposal) catch broken {
     panic("the proposed numbers break a rule: {broken.name}")
   }

@@ -2,6 +2,7 @@
 //
 // The best replacement is the old number behind a prefix that the whole village shares, since
 // there's then just one thing to learn. The next best differs from the old number in one digit.
+import ./choosing { Choice }
 import ./keeping { Holder }
 import ./networks { Networks }
 import ./numbers { Number, Reserved }
@@ -11,8 +12,14 @@ import ./published { Entry }
 const max_easy_prefix = 2
 
 // Returns a number for each of the lines, in their order.
-pub fn propose(today: Networks, reserved: [Reserved], earlier: [Entry]) -> List<Number> {
-  keeping.Decision { settled, movers, space: left } = keeping.decide(today, reserved, earlier)
+pub fn propose(
+  today: Networks,
+  reserved: [Reserved],
+  earlier: [Entry],
+  choices: [Choice],
+) -> List<Number> {
+  keeping.Decision { settled, movers, space: left } =
+    keeping.decide(today, reserved, earlier, choices)
   var free = copy left
   var proposal = List.filled_by(settled.size, at => settled[at] else today.lines[at].number)
 
@@ -25,8 +32,8 @@ pub fn propose(today: Networks, reserved: [Reserved], earlier: [Entry]) -> List<
     }
   }
 
-  // If held prefixes have used up the last free digits, one line gives them back, so that no more
-  // have to move.
+  // If chosen or held prefixes have used up the last free digits, one line gives them back, so that
+  // no more have to move.
   if not waiting.is_empty() and free.free_prefixes(1) is none {
     last = movers.last_where(mover => {
       number = proposal[mover.lines[0]]

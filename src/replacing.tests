@@ -1,9 +1,9 @@
 import ./reading { Files }
 import ./samples { files, phones }
 
-fn proposed(given: Files) -> Text {
+fn proposed(given: Files, choices: Str = "") -> Text {
   input = reading.read(given)
-  propose(input.networks, input.reserved, input.earlier).join(" ")
+  propose(input.networks, input.reserved, input.earlier, samples.choices(choices)).join(" ")
 }
 
 test "each village gets one prefix, and the one with the most changes chooses first" {
@@ -157,4 +157,64 @@ test "a code becomes the first that's a digit away and isn't a handset command" 
         == "21 22 {code} {start}{choices[0]}{end}"
     }
   }
+}
+
+test "a village's numbers that move go behind its choice, however long, but its star codes don't" {
+  services = "A,*20,X,no,21\nB,*20,Y,no,21\nA,#,X,no,21\nB,#,Y,no,21\nA,2#,X,no,21\nB,2#,Y,no,21"
+  prefix = each("7", "55", "123", "0", "2")
+  expect proposed(files(phones("A:21 B:21 B:23"), services: services), "B={prefix}")
+    == "21 {prefix}21 23 *20 *30 # 3# 2# {prefix}2#"
+}
+
+test "a shared code follows the first of its villages that chose, or the next if it can't" {
+  services = "A,80,X,no,feature:x\nC,80,X,no,feature:x\nB,80,X,no,feature:x"
+  subscribers = phones("A:21 B:22 C:23")
+  given = files(subscribers, services: services, reserved: "8,8,")
+  expect proposed(given, "B=5 C=6") == "21 22 23 680 680 680"
+  expect proposed(given, "B=5 C=8") == "21 22 23 580 580 580"
+}
+
+test "a choice replaces the held prefix, for new lines that share no held code" {
+  given = files(
+    phones("A:22 B:21 B:22"),
+    services: "A,80,X,no,feature:x\nB,80,X,no,feature:x",
+    earlier: "B,21,421,active\nA,80,580,active",
+  )
+  expect proposed(given, "B=7") == "22 421 722 580 580"
+}
+
+test "a line that can't go behind the choice gets an ordinary replacement, and nobody makes way" {
+  subscribers = phones("A:21 A:22 B:21 B:22")
+  for given in [
+    files(subscribers, reserved: "721,721,"),
+    files(subscribers + "A,7215,,,former"),
+    files(subscribers, earlier: "B,21,721,retired"),
+  ] {
+    expect proposed(given, "B=7") == "21 22 321 722"
+  }
+
+  expect proposed(files(phones("A:21 B:21 A:7")), "B=7") == "21 321 7"
+  expect proposed(files(phones("A:21 B:21")), "B={each("911", "11")}") == "21 321"
+}
+
+test "the longer of two numbers that would clash goes behind the choice" {
+  expect proposed(files(phones("A:2 A:21 A:22"), reserved: "2,2,"), "A=7") == "32 721 722"
+  expect proposed(files(phones("A:1 A:21 B:1 C:21"), reserved: "1,1,"), "B=72 C=7")
+    == "31 21 41 721"
+}
+
+test "the last free digits go behind a choice only if nobody else needs them" {
+  reserved = "0,1,\n3,3,\n5,9,\n400,421,\n423,499,"
+  expect proposed(files(phones("A:2 B:22"), reserved: reserved), "B=4") == "2 422"
+  expect proposed(files(phones("A:2 B:22 C:22"), reserved: reserved), "B=4") == "2 422222 422422"
+}
+
+test "where no digits are free, no line moves if a code fits behind the choice or the held prefix" {
+  reserved = all_but_2_421_and_422 + "\n422,422,"
+  earlier = "A,2,2,active\nB,21,421,active"
+  given = files(phones("A:2 B:21 B:2# C:2*"), reserved: reserved, earlier: earlier)
+  expect proposed(given, "C=4") == "2 421 42# 42*"
+
+  alone = files(phones("A:2 B:21 B:2#"), reserved: reserved, earlier: "B,21,421,active")
+  expect proposed(alone, "B=7") == "2 421 42#"
 }
