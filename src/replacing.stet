@@ -7,6 +7,7 @@ import ./keeping { Holder }
 import ./networks { Networks }
 import ./numbers { Number, Reserved }
 import ./published { Entry }
+import ./space { Space }
 
 // A longer prefix is harder to learn than one changed digit.
 const max_easy_prefix = 2
@@ -23,14 +24,10 @@ pub fn propose(
   var free = copy left
   var proposal = List.filled_by(settled.size, at => settled[at] else today.lines[at].number)
 
-  var waiting = List<Holder>()
-  for mover in movers {
-    if free.take_familiar(mover.number, mover.prefixes) is some(familiar) {
-      assign(edit proposal, mover, familiar)
-    } else {
-      waiting.push(mover)
-    }
-  }
+  followers = movers.count(mover => mover.has_choice)
+  var waiting = assign_familiar(edit proposal, edit free, movers[..followers])
+  free.set_aside(choices.map(choice => choice.prefix))
+  waiting.append(assign_familiar(edit proposal, edit free, movers[followers..]))
 
   // If chosen or held prefixes have used up the last free digits, one line gives them back, so that
   // no more have to move.
@@ -59,6 +56,24 @@ pub fn propose(
   }
 
   proposal
+}
+
+// Returns the movers that still need a replacement.
+fn assign_familiar(
+  edit proposal: List<Number>,
+  edit free: Space,
+  movers: [Holder],
+) -> List<Holder> {
+  var waiting = List<Holder>()
+  for mover in movers {
+    if free.take_familiar(mover.number, mover.prefixes) is some(familiar) {
+      assign(edit proposal, mover, familiar)
+    } else {
+      waiting.push(mover)
+    }
+  }
+
+  waiting
 }
 
 fn assign(edit proposal: List<Number>, holder: Holder, number: Str) {

@@ -218,3 +218,29 @@ test "where no digits are free, no line moves if a code fits behind the choice o
   alone = files(phones("A:2 B:21 B:2#"), reserved: reserved, earlier: "B,21,421,active")
   expect proposed(alone, "B=7") == "2 421 42#"
 }
+
+test "a choice is set aside, though none of its village's numbers move" {
+  given = files(phones("A:21 A:22 B:21 B:22 C:21"))
+  expect proposed(given) == "21 22 321 322 421"
+  expect proposed(given, "A={each("3", "33", "301")}") == "21 22 421 422 521"
+  expect proposed(given, "A=3 C=4") == "21 22 521 522 421"
+}
+
+test "nor does another village get there by a held prefix, or by changing a digit" {
+  held = files(phones("A:22 B:21 B:22"), earlier: "B,21,421,active")
+  expect proposed(held, "A=4") == "22 421 322"
+  expect proposed(held, "A=45") == "22 421 422"
+
+  reserved = "0,1,\n22,29,\n3,9,\n200,209,\n213,219,"
+  crowded = files(phones("A:2101 B:2101"), reserved: reserved)
+
+  // 211 is picked as B's prefix, so 2111 isn't free.
+  expect proposed(crowded) == "2101 2121"
+  expect proposed(crowded, "A=212") == "2101 2102"
+}
+
+test "it does if there's no other room, so that no more numbers change" {
+  given = files(phones("A:2 B:2 C:2"), reserved: "0,1,\n4,9,")
+  expect proposed(given, "A=3") == proposed(given)
+  expect proposed(given, "B=3") == "2 32 332"
+}

@@ -37,6 +37,14 @@ pub fn Space.vacate(edit self, keys: Str) {
   if not @taken.remove(keys) { panic("only a number that was given out is taken back") }
 }
 
+// From now on, nothing that clashes with one of the prefixes is free. It does nothing if that would
+// leave no digits free, since somebody would then have to move to make room.
+pub fn Space.set_aside(edit self, prefixes: [Number]) {
+  size = @reserved.size
+  @reserved.append(prefixes.map(prefix => Reserved { first: prefix, last: prefix, purpose: "" }))
+  if @free_prefixes(1) is none { @reserved.truncate(size) }
+}
+
 // Takes the number if it's free, and isn't a handset command.
 pub fn Space.take_exactly(edit self, keys: Str) -> Bool {
   if not @is_free(keys) or numbers.is_handset_command(keys) { return false }

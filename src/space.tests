@@ -38,3 +38,13 @@ test "there are as many prefixes as were asked for, and all can be used together
     space.occupy(prefix)
   }
 }
+
+test "prefixes are set aside, unless they have the last free digits" {
+  var space = Space([range("0", "4"), range("7", "9")], [], [])
+  space.set_aside(["5", "6"])
+  expect space.is_free(each("5", "6"))
+
+  space.set_aside(["5", "66"])
+  expect not space.is_free(each("5", "51", "6", "66", "661"))
+  expect space.free_prefixes(1) == ["60"]
+}
