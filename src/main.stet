@@ -1,4 +1,4 @@
-// oneplan INPUT OUTPUT [--keep PLAN] [--language es|en]
+// oneplan INPUT OUTPUT [--keep PLAN] [--prefix VILLAGE=DIGITS]... [--language es|en]
 //
 // This is the only module that touches files or the terminal.
 import cli
@@ -7,7 +7,7 @@ import file_trees
 import io
 import printf
 import system
-import ./choosing
+import ./choosing { Choice }
 import ./holding
 import ./keeping
 import ./merging { Document }
@@ -24,12 +24,18 @@ data Options {
   output: cli.File,
   // an earlier output folder, whose published numbers are to stay as they are
   keep: cli.File?,
+  // one to three digits that a village has chosen to go before its numbers that move
+  prefixes: List<(Text, Text)>,
   // the language of the pages that villagers read
   language: Language = :es,
 }
 
 Options is cli.Cli {
-  input as "INPUT", output as "OUTPUT", keep as "--keep PLAN", language as "--language"
+  input as "INPUT",
+  output as "OUTPUT",
+  keep as "--keep PLAN",
+  prefixes as "--prefix VILLAGE=DIGITS",
+  language as "--language"
 }
 
 const refused: u8 = 1
@@ -66,7 +72,7 @@ fn save(folder: Path, documents: [Document]) {
   })
 }
 
-fn run(options: Options) {
+fn run(options: Options, choices: [Choice]) {
   // All that's written is one folder, with the documents of an approved plan.
   claim never uses files except [
     io.read_text,
@@ -86,7 +92,7 @@ fn run(options: Options) {
     files.earlier = io.read_text("{kept.path()}/{published.file}")
   }
 
-  merged = merging.make_plan(files)
+  merged = merging.make_plan(files, choices)
   save(options.output.path(), merging.documents(merged, options.language))
   for warning in summary.warnings(merged) { print_error("oneplan: warning: {warning}") }
   counts = if options.keep is none { summary.counts(merged) } else { summary.rerun_counts(merged) }
@@ -98,7 +104,11 @@ fn main() -> u8 {
   claim if result == 0 { run returned _ or cli.report returned 0 }
 
   options = cli.read<Options>("oneplan") catch e { return cli.report(e) }
-  run(options) catch failure {
+  choices = choosing.parse(options.prefixes) catch bad {
+    return cli.report(cli.invalid("oneplan", "--prefix {system.unquoted_line(bad.message)}"))
+  }
+
+  run(options, choices) catch failure {
     match failure {
       io.Error(e) => return io.report(cannot_read, "oneplan: {e}")
       reading.InvalidInput(invalid) => {

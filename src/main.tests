@@ -510,3 +510,149 @@ test "whatever fails in a rerun, there's a whole plan or none" with scenarios {
     check_all_or_nothing("in out --keep before")
   })
 }
+
+const voting_phones =
+  "Talea:2101 Talea:2102 Talea:2103 Yaviche:2101 Yaviche:2102 Yaviche:2150 Tabaá:2101"
+
+const voting_emergencies = """
+  Talea,911,Emergencias,yes,2101
+  Yaviche,911,Emergencias,yes,2150
+  Tabaá,911,Emergencias,yes,2101
+
+  """
+
+fn voting_lists(list: Str = voting_phones, more_services: Str = "") -> reading.Files {
+  files(
+    phones(list),
+    groups: "Talea,200,Clínica,2103\nYaviche,200,Casa de salud,2101 2150",
+    services: "{voting_emergencies}Talea,*20,Tienda,no,2102\nYaviche,*20,Agencia,no,2150\n"
+      + more_services,
+    forwards: "Yaviche,2150,busy,2101",
+  )
+}
+
+test "villages choose their prefixes, which later plans know only by the held numbers"
+    with scenarios {
+  with_input(voting_lists(), () => {
+    expect run_command("in out --prefix Yaviche=7") == CommandResult {
+      stdout: """
+        Village  Kept  Changed
+        Talea       6        0
+        Yaviche     2        4
+        Tabaá       1        1
+
+        """,
+    }
+
+    expect Set.of(changes()).keys() == [
+      "Yaviche *20 *30",
+      "Tabaá 2101 32101",
+      "Yaviche 200 7200",
+      "Yaviche 2101 72101",
+      "Yaviche 2102 72102",
+    ]
+    expect scenarios.holds(read_file("out/directory-yaviche.txt"), "se marca 7 y luego")
+
+    list = voting_phones.replace("Yaviche:2102", "") + " Yaviche:2103"
+    write_input(voting_lists(list))
+    expect run_command("in plan2 --keep out") == CommandResult {
+      stdout: """
+        Village  Held  Kept  Changed  Retired
+        Talea       6     0        0        0
+        Yaviche     5     0        1        1
+        Tabaá       2     0        0        0
+
+        """,
+      stderr: "oneplan: warning: 72102 is retired, since Yaviche no longer lists 2102\n",
+    }
+
+    expect added("out", "plan2") == ["Yaviche,2103,72103,active", "Yaviche,2102,72102,retired"]
+
+    joined = "{list} Lachixila:2101 Lachixila:2300"
+    emergency = "Lachixila,911,Emergencias,yes,2101"
+    write_input(voting_lists("{joined} Tabaá:2102", emergency))
+    expect run_command("in plan3 --keep plan2 --prefix TABAA=55 --prefix Lachixila=6")
+      == CommandResult {
+        stdout: """
+          Village    Held  Kept  Changed  Retired
+          Talea         6     0        0        0
+          Yaviche       6     0        0        0
+          Tabaá         2     0        1        0
+          Lachixila     0     2        1        0
+
+          """,
+      }
+
+    expect added("plan2", "plan3") == [
+      "Lachixila,2101,62101,active",
+      "Lachixila,2300,2300,active",
+      "Tabaá,2102,552102,active",
+      "Lachixila,911,911,active",
+    ]
+
+    write_input(voting_lists(joined, emergency))
+    expect run_command("in plan4 --keep plan3") == CommandResult {
+      stdout: """
+        Village    Held  Kept  Changed  Retired
+        Talea         6     0        0        0
+        Yaviche       6     0        0        0
+        Tabaá         2     0        0        1
+        Lachixila     3     0        0        0
+
+        """,
+      stderr: "oneplan: warning: 552102 is retired, since Tabaá no longer lists 2102\n",
+    }
+  })
+}
+
+test "a choice that isn't needed is set aside, and a shared code follows one that's made"
+    with scenarios {
+  given = files(
+    phones(voting_phones),
+    services: voting_emergencies
+      + "Yaviche,150,Saldo,no,feature:balance\nTabaá,150,Saldo,no,feature:balance",
+    forwards: "Yaviche,2150,busy,2101",
+    reserved: "150,159,Operador",
+  )
+  with_input(given, () => {
+    expect run_command("in out --prefix Talea=3 --prefix Tabaá=4") == CommandResult {
+      stdout: """
+        Village  Kept  Changed
+        Talea       4        0
+        Yaviche     2        3
+        Tabaá       1        2
+
+        """,
+    }
+
+    expect changes()
+      == ["Yaviche 150 4150", "Tabaá 2101 42101", "Yaviche 2101 52101", "Yaviche 2102 52102"]
+  })
+}
+
+test "a choice by a village that isn't listed exits with 1, and nothing is written" with scenarios {
+  with_input(voting_lists(), () => {
+    expect run_command("in out --prefix Lachixila=7") == CommandResult {
+      exit_code: 1,
+      stderr: "oneplan: Lachixila chose a prefix, but isn't in subscribers.csv\n",
+    }
+
+    expect not io.exists("out")
+  })
+}
+
+test "a choice that's malformed or repeated exits with 2, and nothing is written" with scenarios {
+  with_input(voting_lists(), () => {
+    for (values, message) in [
+      ("Yaviche=7*", "takes a village and one to three digits, and not \"Yaviche=7*\""),
+      ("Yaviche=7=8", "takes a village and one to three digits, and not \"Yaviche=7=8\""),
+      ("Yaviche", "takes NAME=VALUE"),
+      ("Yaviche=7 --prefix Tabaá=7", "gives 7 to both Yaviche and Tabaá"),
+      ("Lachixila=7 --prefix lachixila=8", "was given twice for lachixila"),
+    ] {
+      expect run_command("in out --prefix {values}")
+        == CommandResult { exit_code: 2, stderr: "oneplan: --prefix {message} (see --help)\n" }
+      expect not io.exists("out")
+    }
+  })
+}
