@@ -94,7 +94,7 @@ fn run(options: Options, choices: [Choice]) {
 
   merged = merging.make_plan(files, choices)
   save(options.output.path(), merging.documents(merged, options.language))
-  for warning in summary.warnings(merged) { print_error("oneplan: warning: {warning}") }
+  for warning in summary.warnings(merged, choices) { print_error("oneplan: warning: {warning}") }
   counts = if options.keep is none { summary.counts(merged) } else { summary.rerun_counts(merged) }
   Console.print(counts.trim_end())
 }

@@ -656,3 +656,31 @@ test "a choice that's malformed or repeated exits with 2, and nothing is written
     }
   })
 }
+
+test "each new line that can't go behind its village's choice gets a warning" with scenarios {
+  given = files(
+    phones("Talea:21 Talea:22 Talea:23 Yaviche:21 Yaviche:22 Yaviche:23") + "Talea,722,,,former",
+    services: """
+      Talea,911,Emergencias,yes,21
+      Yaviche,911,Emergencias,yes,21
+      Talea,80,Saldo,no,feature:balance
+      Yaviche,80,Saldo,no,feature:balance
+      Talea,81,Buzón,no,feature:voicemail
+      Yaviche,81,Buzón,no,feature:voicemail
+      """,
+    reserved: "8,8,Central",
+    earlier: "Yaviche,21,421,active\nYaviche,81,481,active",
+  )
+  with_input(given, () => {
+    ran = run_command("in out --keep before --prefix Yaviche=7 --prefix Talea=5")
+    expect ran.exit_code == 0
+    expect ran.stderr == "oneplan: warning: Yaviche's 22 can't go behind 7, and becomes 322\n"
+    expect changes() == [
+      "Yaviche 22 322",
+      "Yaviche 21 421",
+      "Talea 81 481",
+      "Talea 80 580",
+      "Yaviche 23 723",
+    ]
+  })
+}

@@ -27,7 +27,7 @@ test "a row whose line has left is retired with one warning, and every retired r
   earlier = "Gone,30,530,retired\nA,22,422,active\nA,21,321,retired\na,21,421,active"
   given = files(phones("A:21") + "A,22,,,former", services: "A,911,Help,yes,21", earlier: earlier)
   merged = merging.make_plan(given)
-  expect summary.warnings(merged) == ["422 is retired, since A no longer lists 22"]
+  expect summary.warnings(merged, []) == ["422 is retired, since A no longer lists 22"]
   expect record(merged) == """
     village,old_number,number,status
     A,21,421,active
@@ -39,7 +39,7 @@ test "a row whose line has left is retired with one warning, and every retired r
     """
 
   again = merging.make_plan(Files { ..given, earlier: record(merged) })
-  expect summary.warnings(again) == [] and record(again) == record(merged)
+  expect summary.warnings(again, []) == [] and record(again) == record(merged)
 }
 
 type Keys = List<u8> where it.size <= 12

@@ -1,5 +1,6 @@
 // What the person who runs the command is told about the plan.
 import unicode
+import ./choosing { Choice }
 import ./plan { Plan }
 import ./published
 
@@ -33,10 +34,36 @@ pub fn rerun_counts(merged: Plan) -> Text {
   unicode.format_table(rows, [:left, :right, :right, :right, :right])
 }
 
-pub fn warnings(merged: Plan) -> List<Text> {
-  emergency_warnings(merged) + published.newly_retired(merged).map(entry => {
+pub fn warnings(merged: Plan, choices: [Choice]) -> List<Text> {
+  retired = published.newly_retired(merged).map(entry => {
     "{entry.number} is retired, since {entry.village_name} no longer lists {entry.old_number}"
   })
+
+  emergency_warnings(merged) + retired + choice_warnings(merged, choices)
+}
+
+// A village that voted has to hear where its choice couldn't be followed.
+fn choice_warnings(merged: Plan, choices: [Choice]) -> List<Text> {
+  if choices.is_empty() { return [] }
+  chosen = choosing.by_village(merged.today, choices)
+
+  // No choice applies to a held number, and only the first applies to a shared code.
+  var decided = Set<Text>(), found = List<Text>()
+  for entry in merged.earlier {
+    if entry.held_line(merged.today) is not none { decided.add(entry.number) }
+  }
+
+  for at, was in merged.today.lines {
+    prefix = chosen[was.village] else continue
+    now = merged.lines[at].number
+    if now == was.number or not was.number[0].is_digit() { continue }
+    if decided.add(now) and now != "{prefix}{was.number}" {
+      village = merged.today.villages[was.village].name
+      found.push("{village}'s {was.number} can't go behind {prefix}, and becomes {now}")
+    }
+  }
+
+  found
 }
 
 // The plan doesn't guess where a village's emergency calls should go, so somebody has to decide.
