@@ -207,3 +207,33 @@ test "nor would one where a code that many villages share competes with all that
   entries.push(Entry { village: 0, number: other, use: :voicemail, copies: each(1..=3) })
   expect kept_by_program(room, entries) == most_kept(room, entries, [], false)
 }
+
+const tight_numbers = ["2", "3", "21", "22", "221", "2#", "2*", "21#", "*1", "#"]
+const tight_prefixes = ["4", "42", "421", "422", "2", "22", "3", "7"]
+
+type TightNumber = Int where 0 <= it < 10
+type TightPrefix = Int where 0 <= it < 8
+type TightLines = List<(Village, TightNumber)> where it.size <= 8
+
+// There's hardly any room, and V0 has the held prefix 4. A code such as 2# may fit where no digits
+// do.
+test "choosing prefixes never changes more numbers, or loses the plan" (
+  lines: TightLines,
+  ballots: [TightPrefix?; 4],
+) {
+  var votes = Map<Text, Int>()
+  for village, ballot in ballots {
+    if ballot is some(at) { votes[tight_prefixes[at]] = village }
+  }
+
+  choices = samples.choices(votes.map((prefix, village) => "V{village}={prefix}").join(" "))
+  listed = Set.of(["V0:21"] + lines.map(((village, at)) => "V{village}:{tight_numbers[at]}"))
+  subscribers =
+    samples.phones(listed.keys().join(" ")) + "V1,5,,,former\nV2,5,,,former\nV3,5,,,former"
+  for more in ["", "3,3,", "3,3,\n422,422,", "2,3,", "2,3,\n422,422,"] {
+    reserved = "0,1,\n5,9,\n400,420,\n423,499,\n{more}"
+    files = samples.files(subscribers, reserved: reserved, earlier: "V0,21,421,active")
+    unchosen = merging.make_plan(files) catch keeping.Impossible(_) { continue }
+    expect kept_in(merging.make_plan(files, choices)) >= kept_in(unchosen)
+  }
+}

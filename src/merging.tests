@@ -4,6 +4,7 @@ import csv
 import ./holding
 import ./keeping
 import ./samples
+import ./summary
 
 const pool = [
   "2", "3", "21", "22", "32", "210", "221", "321", "421", "66", "661", "*1", "*12", "#", "07", "1",
@@ -51,6 +52,7 @@ data World {
   rows: List<Row> = [],
   former: List<Text> = [],
   reserved: List<Range> = [],
+  choices: List<Choice> = [],
 }
 
 fn World.numbers_in(self, village: Village) -> List<Text> {
@@ -139,16 +141,27 @@ fn endings(rows: [Row], is_joined: Bool, village: Str, number: Str, hops: Int = 
 data Change { village: Text, was: Text, now: Text, name: Text, outcome: Text }
 
 // What was written for a world, read back.
-data Output { documents: List<Document>, imported: List<Row>, changes: List<Change> }
+data Output {
+  documents: List<Document>,
+  imported: List<Row>,
+  changes: List<Change>,
+  warnings: List<Text>,
+}
 
 fn merge(world: World) -> Output {
-  written = documents(make_plan(world.files), :en)
+  merged = make_plan(world.files, world.choices)
+  written = documents(merged, :en)
   imported = csv.rows(written[0].text, ',')[1..].map(cells => {
     [number, village, kind, name, _, when, to] = cells else panic("a row has seven cells")
     Row { number, village, kind, name, when, to }
   })
 
-  Output { documents: written, imported, changes: listed_changes(written[1].text) }
+  Output {
+    documents: written,
+    imported,
+    changes: listed_changes(written[1].text),
+    warnings: summary.warnings(merged, world.choices),
+  }
 }
 
 fn listed_changes(page: Str) -> List<Change> {
@@ -377,12 +390,14 @@ fn expect_plan_held(world: World, output: Output, record: [Published], past: [Te
     } else if now != line.number {
       expect not used.any(number => number.starts_with(now))
       if world.prefix_of(record, line.village) is some(prefix)
+          and world.choice_of(line) is none
           and line.number[0].is_digit()
           and not line.to.starts_with("feature:") {
         // Either this line has it, or it can't be given out.
         wanted = "{prefix}{line.number}"
         expect taken.any(number => clash(number, wanted))
           or used.any(number => number.starts_with(wanted))
+          or world.choices.any(choice => clash(choice.prefix, wanted))
       }
     }
   }
@@ -392,21 +407,90 @@ fn expect_plan_held(world: World, output: Output, record: [Published], past: [Te
     == left.map(row => Published { ..row, status: "retired" })
 }
 
+const ballots = [
+  "2", "3", "32", "36", "321", "4", "42", "6", "0", "07", "1", "11", "9", "911", "22",
+]
+
+type Ballot = Int where 0 <= it < 15
+
+// The bits say which of the rounds a vote is left out of.
+type Votes = List<(Village, Ballot, u8)> where it.size <= 8
+
+fn choices_in(round: Int, votes: [(Village, Ballot, u8)]) -> List<Choice> {
+  var cast = votes.filter(((_, _, rounds)) => ((rounds >> round) & 1) == 0)
+  cast.sort_by(vote => Int(vote.0))
+  cast.dedup_by(vote => vote.0)
+  cast.sort_by(vote => vote.1)
+  cast.dedup_by(vote => vote.1)
+  samples.choices(cast.map(((village, ballot, _)) => "{village.name}={ballots[ballot]}").join(" "))
+}
+
+fn World.choice_of(self, line: Row) -> Text? {
+  "{try @choices.first_where(choice => choice.village == line.village)?.prefix}"
+}
+
+fn expect_choices_followed(world: World, output: Output, record: [Published], past: [Text]) {
+  lines = world.lines()
+  used = past + world.former + lines.map(line => line.number)
+  taken = world.forbidden() + lines.map(line => output.new_number(line))
+  var blocked = world.forbidden() + world.choices.map(choice => "{choice.prefix}")
+  var others = List<Text>(), warnings = Set<Text>()
+  for line in lines {
+    now = output.new_number(line)
+    sharers = lines.filter(other => other == line or are_one_code(line, other))
+    if now == line.number or sharers.any(other => held_number(record, other) is not none) {
+      blocked.push(now)
+      continue
+    }
+
+    voters =
+      sharers.filter(other => line.number[0].is_digit() and world.choice_of(other) is not none)
+    chosen = voters.filter_map(voter => world.choice_of(voter))
+    if not chosen.any(prefix => now == "{prefix}{line.number}") { others.push(now) }
+    if chosen.first() is some(prefix) and now != "{prefix}{line.number}" {
+      wanted = "{prefix}{line.number}"
+      expect taken.any(number => clash(number, wanted))
+        or used.any(number => number.starts_with(wanted))
+      warnings.add(
+        "{voters[0].village}'s {line.number} can't go behind {prefix}, and becomes {now}"
+      )
+    }
+  }
+
+  expect Set.of(output.warnings.filter(warning => warning.contains("behind"))) == warnings
+  if has_free_digits("", blocked) {
+    expect not others.any(now => world.choices.any(choice => clash(choice.prefix, now)))
+  }
+
+  // Just the same lines change without the choices, and star codes change in the same way.
+  unchosen = merge(World { ..world, choices: [] })
+  for line in lines {
+    (now, otherwise) = (output.new_number(line), unchosen.new_number(line))
+    expect (now == line.number) == (otherwise == line.number)
+    expect now == otherwise or (now[0].is_digit() and otherwise[0].is_digit())
+  }
+}
+
 type Changes = List<(Step, u8)> where it.size <= 40
 
 // A step's bits say which of the rounds it's left out of, so lines come, go, return and change
 // their names, sims, kinds and destinations.
-fn expect_history_held(changes: [(Step, u8)], take first: List<Published> = []) {
+fn expect_history_held(
+  changes: [(Step, u8)],
+  take first: List<Published> = [],
+  votes: [(Village, Ballot, u8)] = [],
+) {
   var record = first, past = record.flat_map(row => [row.was, row.now])
   for round in 0..4 {
     var world =
       build(changes.filter(((_, rounds)) => ((rounds >> round) & 1) == 0).map(((step, _)) => step))
     world.hold(record)
+    world.choices = choices_in(round, votes)
 
     stuck = world.lines().filter(line => not world.can_hold(record, line))
     if not stuck.is_empty() {
       var named = List<Text>()
-      _ = make_plan(world.files) catch holding.CantHold(refusal) {
+      _ = make_plan(world.files, world.choices) catch holding.CantHold(refusal) {
         named = refusal.reasons.map(reason => "{reason.cut(':').0}")
       }
 
@@ -435,16 +519,27 @@ fn expect_history_held(changes: [(Step, u8)], take first: List<Published> = []) 
     expect_true_directories(world, output)
     expect_true_shortcuts(world, output)
     expect_plan_held(world, output, record, past)
+    if not world.choices.is_empty() { expect_choices_followed(world, output, record, past) }
 
     record = output.record()
     past.append(record.flat_map(row => [row.was, row.now]))
     world.hold(record)
     expect merge(world).documents == output.documents
+    if not world.choices.is_empty() {
+      expect merge(World { ..world, choices: [] }).documents == output.documents
+    }
   }
 }
 
 test "plan after plan holds its numbers, or names just those that it can't" (changes: Changes) {
   expect_history_held(changes)
+}
+
+test "so does one where villages choose prefixes, which are followed wherever they're free" (
+  changes: Changes,
+  votes: Votes,
+) {
+  expect_history_held(changes, votes: votes)
 }
 
 type Edits = List<(Village, Pick, Pick, Bool, Bool)> where it.size <= 20
