@@ -66,7 +66,7 @@ def check_held(folder, earlier, new):
     return active
 
 
-def merge(name, numbers_by_village, reserved, keep=None):
+def merge(name, numbers_by_village, reserved, keep=None, chosen={}):
     """Returns the length of the longest new number. The first number of a village is a group."""
     rng = random.Random(1)
     phones, groups, services, forwards, before = [], [], [], [], {}
@@ -89,7 +89,8 @@ def merge(name, numbers_by_village, reserved, keep=None):
     write(f"{name}/services.csv", "village code name emergency to", services)
     write(f"{name}/forwards.csv", "village from when to", forwards)
     write(f"{name}/reserved.csv", "first last purpose", [[*ends, ""] for ends in reserved])
-    run(name, f"{name}-plan", *(["--keep", f"{keep}-plan"] if keep else []))
+    options = [f"--prefix={village}={prefix}" for village, prefix in chosen.items()]
+    run(name, f"{name}-plan", *options, *(["--keep", f"{keep}-plan"] if keep else []))
 
     with open(f"{name}-plan/exchange.csv", newline="") as file:
         rows = list(csv.DictReader(file))
@@ -106,10 +107,18 @@ def merge(name, numbers_by_village, reserved, keep=None):
     assert not any(b.startswith(a) for a, b in zip(dialable, dialable[1:])), "numbers clash"
     old = {was for _, was in before}
     held = check_held(f"{name}-plan", f"{keep}-plan", new) if keep else {}
+    held_numbers = {new[line] for line in held if line in new}
     for (village, was), now in new.items():
         is_unused = now not in old or (village, was) in held
         assert now == was or (was != "911" and is_unused), f"{was} became {now}"
         assert not any(first <= now[: len(first)] <= last for first, last in reserved), now
+        if now != was and (village, was) not in held:
+            if village in chosen:
+                wanted = chosen[village] + was
+                is_blocked = any(wanted[:size] in held_numbers for size in range(len(wanted)))
+                assert (now == wanted) != is_blocked, f"{village}'s {was} became {now}"
+            else:
+                assert not now.startswith(tuple(chosen.values())), f"{now} was set aside"
     check_pages(f"{name}-plan", new)
     return max(map(len, dialable))
 
@@ -129,6 +138,13 @@ for file in os.listdir("same-plan"):
 # Each village loses and gains a tenth, and one joins that has another's published numbers.
 later = [span(2200, 4199)] * 50 + [span(52000, 53999)]
 merge("later", later, [("0", "0"), ("8000", "8999")], keep="same")
+
+# Half of the villages choose their prefixes, in a first plan and then in place of held ones. There
+# a held number is in the way of some, as 472400 is of 4724000.
+votes = {f"Pueblo {index}": str(400 + index) for index in range(0, 50, 2)}
+merge("voted", [span(2000, 3999)] * 50, [("0", "0"), ("8000", "8999")], chosen=votes)
+votes = {f"Pueblo {index}": str(450 + index) for index in range(0, 50, 2)}
+merge("revoted", later, [("0", "0"), ("8000", "8999")], keep="voted", chosen=votes)
 
 # Numbers are scattered, so there are no short prefixes, and one digit changes instead.
 scattered = [random.Random(seed).sample(span(20000, 89999), 1000) for seed in range(20)]
