@@ -13,6 +13,25 @@ const max_digits = 3
 
 // Each value is a village and its digits, as they were typed.
 pub fn parse(values: [(Text, Text)]) -> List<Choice> {
+  // No value is dropped or changed, and each has one to three digits.
+  claim if succeeds {
+    result.size == values.size and every at, choice in result {
+      choice.key == networks.village_key(values[at].0)
+        and choice.prefix == values[at].1
+        and 1 <= choice.prefix.size <= 3
+        and every key in choice.prefix.bytes { key is '0'..='9' }
+    }
+  }
+
+  // No village chooses twice, and no two choose the same digits.
+  claim if succeeds {
+    every b in 0..result.size {
+      every a in 0..b {
+        result[a].key != result[b].key and result[a].prefix != result[b].prefix
+      }
+    }
+  }
+
   var choices = List<Choice>()
   for (village, digits) in values {
     key = networks.village_key(village)

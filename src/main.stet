@@ -79,6 +79,7 @@ fn run(options: Options, choices: [Choice]) {
     file_trees.save_tree_with,
     file_trees.TreeWriter.add_file,
   ]
+  claim before merging.make_plan(_, chosen) { chosen == choices }
   claim save.calls.size <= 1
   claim if succeeds { save returned _ }
   claim before save(_, saved) { last merging.documents returned made and made == saved }
@@ -102,6 +103,9 @@ fn run(options: Options, choices: [Choice]) {
 fn main() -> u8 {
   // Only --help exits with 0 and no plan.
   claim if result == 0 { run returned _ or cli.report returned 0 }
+  claim before run(given, chosen) {
+    last choosing.parse(given.prefixes) returned parsed and parsed == chosen
+  }
 
   options = cli.read<Options>("oneplan") catch e { return cli.report(e) }
   choices = choosing.parse(options.prefixes) catch bad {

@@ -21,6 +21,13 @@ pub fn make_plan(files: Files, choices: [Choice] = []) -> Plan {
       and result.earlier == given.earlier
   }
 
+  // No choice is lost for want of its village.
+  claim if succeeds {
+    every choice in choices {
+      any village in result.today.villages { village.key == choice.key }
+    }
+  }
+
   input = reading.read(files)
   choosing.check_villages(input.networks, choices)
   proposal = replacing.propose(input.networks, input.reserved, input.earlier, choices)
