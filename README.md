@@ -69,6 +69,27 @@ and then `*` or `#`. Anything may follow.
 A village that already has one as its code keeps it on the same terms as any other code. Any others
 that local handsets take go in reserved.csv, up to their last digit: `*#07,*#07` covers `*#07#`.
 
+## Choosing a prefix
+Give `--prefix VILLAGE=DIGITS` once for each village that has voted on its own. DIGITS is one to
+three digits, and the name is matched as in the input files.
+
+    tmp/oneplan example tmp/voted --prefix Yaviche=7 --prefix Tabaá=55
+
+Yaviche's 2101 then becomes 72101, and Tabaá's 552101. Choosing never makes more numbers change.
+
+- The village's numbers that move, and begin with a digit, go behind its choice. Codes such as *20
+  change as above. A shared code follows the first of its villages in services.csv that chose.
+- The other villages' prefixes are picked from what's left. A choice is set aside even if none of
+  its village's numbers move, unless the plan has no other room.
+- **Read the warnings before you print.** If a number behind the choice would break a rule, as when
+  it's reserved, clashes with one that's kept or was once somebody's, that line gets another
+  replacement. A warning names it, and the village may want to choose again.
+- With `--keep`, the choice replaces the village's held prefix, for its new lines only. Later runs
+  know it only through the held numbers.
+
+The exit code is 2 if a value has another form, a village is given twice or two choose the same
+digits, and 1 if a village isn't in subscribers.csv. Nothing is written then.
+
 ## Running it again
 Once the directories are printed, give `--keep` the folder of the last plan that you published.
 The input is still every village's whole lists, in their old numbers. Here Tabaá adds two phones:
@@ -95,8 +116,8 @@ neither has any file.
 - **Kept and Changed** count the other lines, which are new. A new service code that shares with a
   held one takes its number. The rest keep their own as above, unless it equals, begins or begins
   with a held number. One that moves and begins with a digit goes behind its village's prefix, if
-  the result is free. That's the commonest prefix among its held numbers: the shorter on a tie,
-  then the lower.
+  the result is free. Unless it chooses one, that's the commonest prefix among its held numbers: the
+  shorter on a tie, then the lower.
 - **Retired** counts the rows whose lines have left the input since that plan, and each gets a
   warning. They stay in every later numbers.csv as `retired`, and neither of their numbers is ever
   given out as a replacement. A line that comes back is new.
@@ -127,9 +148,11 @@ exchange.csv is the same, and keep that folder.
 **Proved,** of a run that exits with 0, other than one that only prints help (src/main.stet):
 - It has handed exchange.csv, shortcuts.txt, numbers.csv and a directory for each village over to be
   saved, each under its own name, and neither those files nor their folder failed to save.
+- Each `--prefix` had one to three digits and named a village that was read, and no village or
+  digits came twice (src/choosing.stet, src/merging.stet).
 
-**Checked on every run,** before anything is written. It's proved that no plan gets past the check
-unless these hold (src/plan.stet):
+**Checked on every run,** before anything is written, whatever prefixes were chosen. It's proved
+that no plan gets past the check unless these hold (src/plan.stet):
 - No number equals or begins another, except that villages may share an emergency code, or a service
   code that does the same for all of them.
 - No emergency code changes.
@@ -156,6 +179,8 @@ finds a plan.
 - Writing those rows as numbers.csv and reading them back, which is what links one plan to the next.
   Generated lists go through four plans in a row, some from rows typed by hand. That tests which
   numbers a refusal names, shared codes, prefixes, and that an unchanged rerun changes no file.
+- That choices are followed and set aside, and never make more numbers change. Generated votes go
+  through four plans in a row, each of which is compared with the plan that has no votes.
 - The directories and shortcuts.txt. On generated networks, each name, number and "who answers" is
   held against the input and the import.
 - The counts and warnings that are printed.
