@@ -95,13 +95,13 @@ And these, about `--keep`:
 - A village that has only retired rows needn't be in subscribers.csv. Its rows are still carried.
 
 And these, about `--prefix`:
-- The value is cut at its first `=`. A name with no letter or digit is a wrong form. Two spellings of
-  one village count as giving it twice.
+- The value is cut at its first `=`. A name with no letter or digit is a wrong form. Two spellings
+  of one village count as giving it twice.
 - A choice may begin with 0, or begin another choice, as 7 does 72.
 - Choices are served before held prefixes. If two lines would clash behind them, the one with the
   longer old number goes there, and on a tie the one that's read first.
-- A shared code tries each of its villages' choices in turn, and then no held prefix. A new code that
-  shares with a held one takes the held number, whatever was chosen.
+- A shared code tries each of its villages' choices in turn, and then no held prefix. A new code
+  that shares with a held one takes the held number, whatever was chosen.
 - No other new replacement equals, begins or begins with a choice, even one that has a digit changed
   or would go behind a held prefix. A number that's kept or held may. A code such as # that has no
   digit to change goes behind a picked prefix.

@@ -75,8 +75,11 @@ three digits, and the name is matched as in the input files.
 
     tmp/oneplan example tmp/voted --prefix Yaviche=7 --prefix Tabaá=55
 
-Yaviche's 2101 then becomes 72101, and Tabaá's 552101. Choosing never makes more numbers change.
+Yaviche's 2101 then becomes 72101, and Tabaá's 552101. Since 55210 would begin that, it also prints:
 
+    oneplan: warning: Tabaá's 210 can't go behind 55, and becomes 4210
+
+- Choosing never makes more numbers change.
 - The village's numbers that move, and begin with a digit, go behind its choice. Codes such as *20
   change as above. A shared code follows the first of its villages in services.csv that chose.
 - The other villages' prefixes are picked from what's left. A choice is set aside even if none of
