@@ -137,6 +137,9 @@ If a printed plan is older than numbers.csv, run its own lists again without `--
 exchange.csv is the same, and keep that folder.
 
 ## How sure it is
+A *line* here is one village's phone, group or code, and the *earlier plan* is the one that `--keep`
+names.
+
 **Proved,** of the text of exchange.csv, for every plan that's accepted (src/import_rules.stet):
 - A call to a new number goes the same way as one to the old number does today, and ends at the same
   phone, however many forwards and groups it passes. That's so from any village, or for an emergency
@@ -145,33 +148,33 @@ exchange.csv is the same, and keep that folder.
   true of its numbers too.
 
 **Proved,** of the rows that go into numbers.csv (src/published.stet):
-- The active ones are just the plan's lines, each with its village, its old number and its number.
-- Both numbers of every row of the kept plan are still there.
+- Each line has an `active` row with its village, its old number and its number. No other row is
+  active.
+- The old number and the number in each row of the earlier plan are still there.
 
 **Proved,** of a run that exits with 0, other than one that only prints help (src/main.stet):
-- It has handed exchange.csv, shortcuts.txt, numbers.csv and a directory for each village over to be
-  saved, each under its own name, and neither those files nor their folder failed to save.
+- It has saved files named exchange.csv, shortcuts.txt and numbers.csv, and a directory for each
+  village, and no save reported a failure. That the right text reaches each file is only tested.
 - Each `--prefix` had one to three digits and named a village that was read, and no village or
   digits came twice (src/choosing.stet, src/merging.stet).
 
-**Checked on every run,** before anything is written, whatever prefixes were chosen. It's proved
-that no plan gets past the check unless these hold (src/plan.stet):
+**Checked on every run,** whatever prefixes were chosen. If the check fails, the program stops and
+writes nothing. It's proved that no plan gets past it unless these hold (src/plan.stet):
 - No number equals or begins another, except that villages may share an emergency code, or a service
   code that does the same for all of them.
-- No emergency code changes.
-- A line that has an active row in the kept plan has that row's number.
-- No replacement equals or begins a current or former number that the input lists, in any village,
-  or either number of any row of the kept plan. That leaves out a number that's held, which only its
-  own line and the codes that share with it can have.
+- No code that services.csv marks as an emergency code changes.
+- A line that has an active row in the earlier plan has that row's number.
+- No new replacement equals or begins a current or former number that the input lists, in any
+  village, or any number in the earlier plan's numbers.csv. This doesn't cover a number that's kept
+  or held, which may once have been somebody else's.
 - Only an emergency code equals, begins or begins with 911 or 112, whether or not a village lists
   them.
 - No replacement is one of the handset commands above.
 - Only an emergency code equals, begins or begins with a number in a reserved range.
 
-**Where the proofs stop.** They start from the networks, ranges and kept rows as they were read, and
-end where the text is handed over to be saved. They suppose an exchange that routes as "What it
-writes" says, and the import hasn't been tried on a real one. They don't say that a run finishes, or
-finds a plan.
+**Where the proofs stop.** They start from the input and the earlier plan as the program read them,
+and end before the text is saved. They suppose an exchange that routes as "What it writes" says, and
+the import hasn't been tried on a real one. They don't say that a run finishes, or finds a plan.
 
 **Only tested:**
 - Reading the input, including which spellings are one village, and finding a plan if there is one.
@@ -179,7 +182,7 @@ finds a plan.
   shared codes, emergency codes, reserved ranges, held numbers and full plans. That leaves out a
   plan whose codes with * or # run out as well as its digits, where a cleverer search might keep one
   more number, or find a plan for an input that's refused.
-- Writing those rows as numbers.csv and reading them back, which is what links one plan to the next.
+- Writing numbers.csv and reading it back with `--keep`, which is what links one plan to the next.
   Generated lists go through four plans in a row, some from rows typed by hand. That tests which
   numbers a refusal names, shared codes, prefixes, and that an unchanged rerun changes no file.
 - That choices are followed and set aside, and never make more numbers change. Generated votes go
