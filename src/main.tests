@@ -684,3 +684,30 @@ test "each new line that can't go behind its village's choice gets a warning" wi
     ]
   })
 }
+
+// The run has to exit with 1, say just that, and write nothing.
+fn expect_refusal(options: Str, message: Str) {
+  expect run_command("in out {options}".trim())
+    == CommandResult { exit_code: 1, stderr: "{message}\n" }
+  expect not io.exists("out")
+}
+
+const rivals = "Talea:2101 Yaviche:2101 Tabaá:2101"
+
+test "ditto marks don't swallow a subscriber, though the first row is short or has two lines"
+    with scenarios {
+  short = files(phones(rivals) + "Tabaá,2302,\",306\nTabaá,4200,\",307,\n").subscribers
+  two_lines = """
+    village,number,address,name,sim
+    Talea,2102,"Calle 1
+    Centro",",102
+    Talea,2103,Centro,",103
+    """
+  (subscribers, line) = each((short, 5), (two_lines, 2))
+  with_input(reading.Files { ..files(""), subscribers }, () => {
+    expect_refusal(
+      "",
+      "subscribers.csv:{line}: a cell has a line break: remove it, or the stray quote before it",
+    )
+  })
+}
