@@ -37,6 +37,30 @@ test "each row is read or the file is refused, wherever quotes are typed" (
   expect outcome.rows == [2, 3, 4] or not outcome.problems.is_empty()
 }
 
+// Returns every way to type a line of up to three cells, with or without a stray quote in each.
+fn typed_lines(separator: Separator) -> List<Text> {
+  cells: List<Text> = ["x"] + Typo.all.map(typo => "{typo.cell}")
+  var lines = cells
+  for _ in 1..3 {
+    lines = cells + lines.flat_map(line => cells.map(cell => "{line}{separator.text}{cell}"))
+  }
+
+  lines
+}
+
+test "each line is its own row or the file is refused, however many cells the lines have" {
+  separator = each(Separator.all)
+  ending = each("\n", "\r\n", "\r")
+  header = each("a,b", "a,b,c", "a,b,c,d").replace(",", separator.text)
+  lines = typed_lines(separator)
+  for first in lines {
+    for second in lines {
+      outcome = read_lines("{header}\n{first}{ending}{second}")
+      expect outcome.rows == [2, 3] or not outcome.problems.is_empty()
+    }
+  }
+}
+
 test "a cell may have line breaks and separators, in any column" {
   between = each(Separator.all).text
   var cells: List<Text> = ["x", "x", "x"]
