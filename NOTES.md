@@ -30,6 +30,7 @@
 12. If I rerun with `--keep`, and the input and language haven't changed, neither has any file.
 13. Choosing a prefix never makes more numbers change. Nor does it leave me without a plan that I'd
     have had otherwise.
+14. Every row that I list is read as its own row, or the run is refused.
 
 ## Other rules
 The owner has decided these:
@@ -73,8 +74,7 @@ The rest are our own choices:
   digit away for a code such as *20, or behind its village's held or chosen prefix for one such as
   20#.
 - CSV files may use commas, semicolons or tabs. Columns may be in any order, and others are ignored.
-- A quoted cell may have line breaks. But its row is refused if two of its lines each have enough
-  separators to be a whole row, since that's what a pair of stray quotes looks like.
+- A line break in a cell is an LF or a CR. It's refused even in a row that's otherwise blank.
 - The output folder can't be `.` or a link, and the folder that holds it has to exist. An input file
   can't be a link that leads out of the input folder.
 - Mistakes are reported with their file and line: first all those in subscribers, then those in

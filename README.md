@@ -22,6 +22,9 @@ be read or the command line is wrong, and 3 if the plan can't be written.
 The input folder has five CSV files in UTF-8. All are needed, even one that has only its header.
 In a spreadsheet, format the numbers as text, or 066 will lose its zero.
 
+**No cell may have a line break,** even in a header or a column that's ignored, since that's what
+two stray quotes make of the rows between them. A quoted cell may have separators and doubled quotes.
+
 | File | Columns | |
 |-|-|-|
 | subscribers.csv | village, number, name, sim, and optionally status | `sim` is the card's IMSI. List each number that's out of service with the status `former`, so that it isn't given out again. |
@@ -177,7 +180,9 @@ and end before the text is saved. They suppose an exchange that routes as "What 
 the import hasn't been tried on a real one. They don't say that a run finishes, or finds a plan.
 
 **Only tested:**
-- Reading the input, including which spellings are one village, and finding a plan if there is one.
+- Reading the input, including that each row is read as its own row or refused, and which spellings
+  are one village.
+- Finding a plan if there is one.
 - That no more numbers change than have to. Small cases are compared with trying every choice, with
   shared codes, emergency codes, reserved ranges, held numbers and full plans. That leaves out a
   plan whose codes with * or # run out as well as its digits, where a cleverer search might keep one

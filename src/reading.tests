@@ -7,7 +7,7 @@ fn problems_in(files: Files) -> List<Text> {
 
 test "subscribers are read as a spreadsheet saves them" {
   subscribers =
-    "\u{feff}Name; Number ;Village;SIM;Notes\r\n\"Luz,\n Ana\";021 ;Tabaá;7;x\r\n;;;;\r\n"
+    "\u{feff}Name; Number ;Village;SIM;Notes\r\n\"Luz,\t Ana\";021 ;Tabaá;7;x\r\n;;;;\r\n"
       + "Juan;22;TABAA;8;\r\n"
   found = read(Files { ..samples.files(""), subscribers }).networks
   expect found.villages.map(village => village.name) == ["Tabaá"]
@@ -111,8 +111,7 @@ expect problems_in(samples.files("A,21,Luz\u{1b}[2J,1,"))
   == ["subscribers.csv:2: the name column has a control character"]
 
 test "a stray quote that would swallow the rows up to the next one is refused" {
-  message =
-    "a quoted cell seems to hold the next row: remove the stray quote, or the cell's line breaks"
+  message = "a cell has a line break: remove it, or the stray quote before it"
   dittos = "A,066,Police,yes,22\nA,911,\",yes,21\nB,911,\",yes,21"
   expect problems_in(samples.files(two_villages, services: dittos)) == ["services.csv:3: {message}"]
   expect problems_in(samples.files(two_villages, reserved: "7,7,Later\n8,8,\"\n2,2,\""))

@@ -43,15 +43,12 @@ pub fn read_rows(
   columns: Columns,
   accept: fn(Row) fails BadRow,
 ) -> List<Problem> {
-  separator = csv.guess_separator(text)
-  var reader = csv.reader(text, separator), problems = List<Problem>()
+  var reader = csv.reader(text, csv.guess_separator(text)), problems = List<Problem>()
   {
     header: List<Text> = if next_filled(edit reader) { copy reader.row } else { [] }
     names = header.map(name => unicode.trim(name).lower_ascii())
-
-    // A stray quote here would change the header's own width, so go by the columns that it needs.
-    mistakes: List<Text> = if holds_several_rows(header, separator, columns.needed.size) {
-      [stray_quote]
+    mistakes: List<Text> = if has_line_break(header) {
+      [line_break]
     } else {
       header_mistakes(names, columns)
     }
@@ -61,7 +58,7 @@ pub fn read_rows(
     }
 
     while next_filled(edit reader) {
-      accept(current_row(reader, separator, names)) catch bad {
+      accept(current_row(reader, names)) catch bad {
         problems.push(Problem { file, line: reader.line, message: bad.message })
       }
     }
@@ -72,10 +69,10 @@ pub fn read_rows(
   problems
 }
 
-// Moves to the next row that isn't blank, or returns false if there's none.
+// Moves to the next row that isn't one blank line, or returns false if there's none.
 fn next_filled(edit reader: csv.Reader) -> Bool {
   while reader.next() {
-    if not reader.row.all(cell => cell.is_blank()) { return true }
+    if has_line_break(reader.row) or not reader.row.all(cell => cell.is_blank()) { return true }
   }
 
   false
@@ -94,25 +91,21 @@ fn header_mistakes(names: [Text], columns: Columns) -> List<Text> {
   mistakes
 }
 
-const stray_quote =
-  "a quoted cell seems to hold the next row: remove the stray quote, or the cell's line breaks"
+const line_break = "a cell has a line break: remove it, or the stray quote before it"
 
-// Two stray quotes, such as ditto marks, make one valid cell of all that's between them. What gives
-// them away is that more than one of the row's lines has enough separators for `width` cells.
-fn holds_several_rows(cells: [Text], separator: csv.Separator, width: Size) -> Bool {
-  between = "{Char(separator)}"
-  cells.join(between).lines().count(line => line.count(between) >= width - 1) > 1
-}
+// Two stray quotes, such as ditto marks, make one valid cell of all the rows between them. Nothing
+// tells that from a cell that's meant to have several lines, so neither is accepted.
+fn has_line_break(cells: [Text]) -> Bool { cells.any(cell => cell.has('\n') or cell.has('\r')) }
 
-fn current_row(reader: csv.Reader, separator: csv.Separator, names: [Text]) -> Row {
-  if holds_several_rows(reader.row, separator, names.size) { fail BadRow { message: stray_quote } }
+fn current_row(reader: csv.Reader, names: [Text]) -> Row {
+  if has_line_break(reader.row) { fail BadRow { message: line_break } }
   if reader.row.size != names.size {
     fail BadRow { message: "a row has a different number of cells than the header" }
   }
 
   var cells = Map<Text, Text>()
   for at, column in names {
-    // A line break in a cell is only there for the spreadsheet's layout.
+    // Extra spaces and tabs in a cell are only there for the spreadsheet's layout.
     cells[column] = unicode.trim(reader.row[at]).words().list().join(" ")
   }
 

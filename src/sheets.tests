@@ -56,17 +56,30 @@ test "each line is its own row or the file is refused, however many cells the li
   for first in lines {
     for second in lines {
       outcome = read_lines("{header}\n{first}{ending}{second}")
-      expect outcome.rows == [2, 3] or not outcome.problems.is_empty()
+
+      // A tab between two quotes is one blank cell, so that row is skipped.
+      filled = [2, 3].filter(line => [first, second][line - 2] != "\"\t\"")
+      expect outcome.rows == filled or not outcome.problems.is_empty()
     }
   }
 }
 
-test "a cell may have line breaks and separators, in any column" {
+test "a quoted cell may have separators and doubled quotes, in any column" {
   between = each(Separator.all).text
   var cells: List<Text> = ["x", "x", "x"]
-  cells[each(0..3)] = "\"one{between} two\nthree\""
+  cells[each(0..3)] = "\"one{between} \"\"two\"\"\""
   expect read_lines("a{between}b{between}c\n{cells.join(between)}\n")
     == Outcome { rows: [2], problems: [] }
+}
+
+test "a line break is refused where its row begins, even in a header or a row that's blank" {
+  between = each(Separator.all).text
+  filler = each("x", "")
+  var cells: List<Text> = ["a", "b"] + List.filled(10, "{filler}")
+  place = each(0..12)
+  cells[place] = "\"{cells[place]}{each("\n", "\r\n", "\r")}\""
+  expect read_lines(cells.chunks(3).map(row => row.join(between)).join("\n")).problems
+    == [place / 3 + 1]
 }
 
 expect read_lines("a,b,\"\nx,x,x\nx,\",x") == Outcome { rows: [], problems: [1] }
