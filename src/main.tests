@@ -711,3 +711,17 @@ test "ditto marks don't swallow a subscriber, though the first row is short or h
     )
   })
 }
+
+test "a numbers.csv that has lost its last rows is refused" with scenarios {
+  with_input(files(phones(rivals)), () => {
+    expect run_command("in before --prefix Yaviche=5 --prefix Tabaá=4").exit_code == 0
+    write_input(files(phones(rivals), earlier: "Talea,2101,2101,active"))
+    expect_refusal(
+      "--keep before",
+      """
+        exchange.csv:3: 42101 was published, but has no row in numbers.csv
+        exchange.csv:4: 52101 was published, but has no row in numbers.csv
+        """,
+    )
+  })
+}
