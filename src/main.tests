@@ -725,3 +725,30 @@ test "a numbers.csv that has lost its last rows is refused" with scenarios {
     )
   })
 }
+
+type Losses = List<u8> where it.size <= 30
+
+test "whichever rows numbers.csv loses, each number rings as it did or each lost one is named" (
+  losses: Losses,
+) with scenarios {
+  with_tool(() => {
+    expect run_command("in before --prefix Yaviche=5").exit_code == 0
+    var rows = csv.rows(io.read_text("before/numbers.csv"), ',')
+    for loss in losses {
+      if rows.size > 1 { _ = rows.remove(1 + Int(loss) % (rows.size - 1)) }
+    }
+
+    write_file("before/numbers.csv", rows.map(row => row.join(",")).join("\n"))
+    ran = run_command("in out --keep before")
+
+    imported = io.read_text("before/exchange.csv")
+    lost =
+      Set.of(csv.rows(imported, ',').map(row => row[0])).difference(Set.of(rows.map(row => row[2])))
+    if lost.is_empty() {
+      expect ran.exit_code == 0 and read_file("out/exchange.csv") == imported
+    } else {
+      expect ran.exit_code == 1 and not io.exists("out")
+      expect ran.stderr.lines().map(line => "{line.words().list()[1]}") == lost.keys().sorted()
+    }
+  })
+}
