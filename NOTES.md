@@ -78,8 +78,9 @@ The rest are our own choices:
 - The output folder can't be `.` or a link, and the folder that holds it has to exist. An input file
   can't be a link that leads out of the input folder.
 - Mistakes are reported with their file and line: first all those in subscribers, then those in
-  groups, services and ranges, then those in references and forwards, and then those in numbers.csv.
-  Reading a file stops at invalid CSV, such as a quote that isn't closed. Blank rows are skipped.
+  groups, services and ranges, then those in references and forwards, then those in numbers.csv, and
+  then those in the kept exchange.csv. Reading a file stops at invalid CSV, such as a quote that
+  isn't closed. Blank rows are skipped.
 
 And these, about `--keep`:
 - A line is held even if it has changed its kind, say from a phone to a group.
@@ -92,6 +93,7 @@ And these, about `--keep`:
   while another still needs a number, the last of them gets an ordinary replacement.
 - In numbers.csv, the status can't be left empty. The active rows are written in the order of the
   input, and then the retired ones, as they were spelled and ordered.
+- The kept exchange.csv needs only its `number` column. If it's a broken link, it can't be read.
 - A village that has only retired rows needn't be in subscribers.csv. Its rows are still carried.
 
 And these, about `--prefix`:

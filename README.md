@@ -113,9 +113,9 @@ They get 52102 and 52151, and nobody else's number changes:
     Yaviche     9     0        0        0
     Tabaá       8     0        2        0
 
-Only that folder's numbers.csv is read, like any input file. The import and the pages cover the
-whole plan, and still compare with the old numbers. If the input and the language haven't changed,
-neither has any file.
+That folder's numbers.csv is read like any input file, and so is its exchange.csv if it has one. The
+import and the pages cover the whole plan, and still compare with the old numbers. If the input and
+the language haven't changed, neither has any file.
 
 - **Held.** A line whose village and old number have an `active` row keeps that row's number,
   whatever its name, sim or destinations now are, and even if a joining village has that number.
@@ -132,6 +132,11 @@ The run is refused if numbers.csv has a bad row or two active rows for one line,
 with active rows isn't in subscribers.csv. It's also refused if a number can't be held, as when it's
 in a new reserved range or in the way of a new emergency code, or is a shared code that's no longer
 the same for all. Each such number is named.
+
+A numbers.csv that has lost rows is refused too. Each `number` in the kept exchange.csv has to be in
+that column of numbers.csv, active or retired, and each that isn't is named. **A loss can't be seen
+if the folder has no exchange.csv.** Nor can a lost row that was already retired, or one whose number
+is in another row too, as a shared code's is.
 
 **Marking a row `retired` by hand frees its line to move.** The line is then new. Don't delete the
 row, or its number could be given to somebody else.
@@ -190,6 +195,7 @@ the import hasn't been tried on a real one. They don't say that a run finishes, 
 - Writing numbers.csv and reading it back with `--keep`, which is what links one plan to the next.
   Generated lists go through four plans in a row, some from rows typed by hand. That tests which
   numbers a refusal names, shared codes, prefixes, and that an unchanged rerun changes no file.
+- That a numbers.csv which has lost a number of its exchange.csv is refused.
 - That choices are followed and set aside, and never make more numbers change. Generated votes go
   through four plans in a row, each of which is compared with the plan that has no votes.
 - The directories and shortcuts.txt. On generated networks, each name, number and "who answers" is

@@ -9,6 +9,8 @@ import ./rules
 
 part proofs/calls, proofs/cells, proofs/routing
 
+pub const file = "exchange.csv"
+
 const header: List<Text> = ["number", "village", "kind", "name", "old_number", "when", "to"]
 
 pub fn import_table(plan: Plan) -> Text {

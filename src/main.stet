@@ -8,6 +8,7 @@ import io
 import printf
 import system
 import ./choosing { Choice }
+import ./exchange
 import ./holding
 import ./keeping
 import ./merging { Document }
@@ -75,6 +76,7 @@ fn save(folder: Path, documents: [Document]) {
 fn run(options: Options, choices: [Choice]) {
   // All that's written is one folder, with the documents of an approved plan.
   claim never uses files except [
+    io.exists,
     io.read_text,
     file_trees.save_tree_with,
     file_trees.TreeWriter.add_file,
@@ -91,6 +93,8 @@ fn run(options: Options, choices: [Choice]) {
   var files = reading.Files.load(name => io.read_text("{folder}/{name}"))
   if options.keep is some(kept) {
     files.earlier = io.read_text("{kept.path()}/{published.file}")
+    imported: Path = "{kept.path()}/{exchange.file}"
+    if io.exists(imported) { files.imported = io.read_text(imported) }
   }
 
   merged = merging.make_plan(files, choices)

@@ -726,6 +726,35 @@ test "a numbers.csv that has lost its last rows is refused" with scenarios {
   })
 }
 
+test "a row that's retired by hand isn't lost" with scenarios {
+  with_input(files(phones(rivals)), () => {
+    expect run_command("in before --prefix Yaviche=5 --prefix Tabaá=4").exit_code == 0
+    write_input(
+      files(
+        phones(rivals),
+        forwards: "Talea,2101,no_answer,feature:buzón_de_voz",
+        earlier: "Talea,2101,2101,active\nYaviche,2101,52101,retired\nTabaá,2101,42101,active",
+      )
+    )
+    expect run_command("in out --keep before").stdout == """
+      Village  Held  Kept  Changed  Retired
+      Talea       1     0        0        0
+      Yaviche     0     0        1        0
+      Tabaá       1     0        0        0
+
+      """
+  })
+}
+
+test "an exchange.csv that can't be read exits with 2, and isn't taken for none" with scenarios {
+  with_input(files(phones(rivals), earlier: ""), () => {
+    write_file("before/exchange.csv", [0xff])
+    ran = run_command("in out --keep before")
+    expect ran.exit_code == 2 and ran.stderr.starts_with("oneplan: \"before/exchange.csv\": ")
+    expect not io.exists("out")
+  })
+}
+
 type Losses = List<u8> where it.size <= 30
 
 test "whichever rows numbers.csv loses, each number rings as it did or each lost one is named" (

@@ -47,7 +47,7 @@ pub fn documents(merged: Plan, language: Language) -> List<Document> {
   }
 
   var all: List<Document> = [
-    Document { name: "exchange.csv", text: exchange.import_table(merged) },
+    Document { name: exchange.file, text: exchange.import_table(merged) },
     Document { name: "shortcuts.txt", text: shortcuts.page(merged, language) },
     Document { name: published.file, text: published.record(merged) },
   ]

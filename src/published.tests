@@ -1,3 +1,4 @@
+import ./exchange
 import ./merging
 import ./reading { Files }
 import ./samples { files, phones }
@@ -53,6 +54,7 @@ test "the file reads back as it was written, whatever is in a village's name" (p
   }
 
   merged = merging.make_plan(files(subscribers))
-  expect reading.read(Files { ..files(subscribers), earlier: record(merged) }).earlier
+  imported = exchange.import_table(merged)
+  expect reading.read(Files { ..files(subscribers), earlier: record(merged), imported }).earlier
     == entries_of(merged)
 }

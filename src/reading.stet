@@ -1,10 +1,12 @@
 // Turns the input files into Networks, or says what's wrong with them.
+import ./exchange
 import ./networks { Kind, Line, Networks, Route, Target, When }
 import ./numbers { Number, Reserved }
 import ./published { Entry, Status }
 import ./sheets { BadRow, Columns, Problem, Row }
 
-// The text of each input file. `earlier` is the numbers.csv of a plan that's to be held.
+// The text of each input file. `earlier` is the numbers.csv of a plan that's to be held, and
+// `imported` is its exchange.csv.
 pub data Files {
   subscribers: Text,
   groups: Text,
@@ -12,6 +14,7 @@ pub data Files {
   forwards: Text,
   reserved: Text,
   earlier: Text? = none,
+  imported: Text? = none,
 }
 
 pub data Input { networks: Networks, reserved: List<Reserved>, earlier: List<Entry> }
@@ -40,6 +43,7 @@ table Sheet   | file: Str         | needed: Str                        | optiona
   forwards    | "forwards.csv"    | "village from when to"             | ""
   reserved    | "reserved.csv"    | "first last purpose"               | ""
   earlier     | published.file    | "village old_number number status" | ""
+  imported    | exchange.file     | "number"                           | ""
 }
 
 // `text_of` returns what's in the file with that name.
@@ -70,6 +74,8 @@ pub fn read(files: Files) -> Input {
   if files.earlier is some(text) {
     refuse_any(Sheet.earlier.read(text, row => reader.add_entry(row)))
   }
+
+  if files.imported is some(text) { refuse_any(lost_numbers(text, reader.earlier)) }
 
   Input { networks: reader.networks, reserved: reader.reserved, earlier: reader.earlier }
 }
@@ -195,6 +201,18 @@ fn Reader.add_entry(edit self, row: Row) {
   }
 
   @earlier.push(entry)
+}
+
+// A number that numbers.csv has lost would be neither held nor kept from somebody else.
+fn lost_numbers(imported: Str, earlier: [Entry]) -> List<Problem> {
+  var known = Set.of(earlier.map(entry => "{entry.number}"))
+  Sheet.imported.read(imported, row => {
+    // A number has a row for each of its routes, but it's reported once.
+    number = row.number("number")
+    if known.add(number) {
+      fail BadRow { message: "{number} was published, but has no row in numbers.csv" }
+    }
+  })
 }
 
 fn Reader.add_line(edit self, line: Line, take source: Source) {

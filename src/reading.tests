@@ -151,7 +151,7 @@ test "extra columns change nothing, unless one repeats a column that's read" (
   extras: Extras,
   sheet: Sheet,
 ) {
-  plain = samples.files(
+  var plain = samples.files(
     two_villages,
     groups: "A,30,Clinic,21 22",
     services: "A,911,Help,yes,30",
@@ -160,7 +160,17 @@ test "extra columns change nothing, unless one repeats a column that's read" (
     earlier: "A,21,21,active",
   )
   earlier = plain.earlier else panic("it was just given")
-  texts = [plain.subscribers, plain.groups, plain.services, plain.forwards, plain.reserved, earlier]
+  imported: Text = "number\n21"
+  plain.imported = imported
+  texts = [
+    plain.subscribers,
+    plain.groups,
+    plain.services,
+    plain.forwards,
+    plain.reserved,
+    earlier,
+    imported,
+  ]
   var lines = texts[Int(sheet)].lines().map(line => "{line}"), is_repeat = false
   own_columns = texts[Int(sheet)].lines()[0].split(',').list()
   for (pick, is_first) in extras {
@@ -178,6 +188,7 @@ test "extra columns change nothing, unless one repeats a column that's read" (
   })
 
   wider.earlier = if sheet == :earlier { lines.join("\n") } else { earlier }
+  wider.imported = if sheet == :imported { lines.join("\n") } else { imported }
 
   if is_repeat {
     expect read(wider) fails InvalidInput { .. }
@@ -233,4 +244,18 @@ test "every bad row of numbers.csv is reported, and a missing village once" {
 
 test "an empty numbers.csv isn't taken for a plan with no numbers" {
   expect problems_in(Files { ..samples.files(samples.phones("A:21")), earlier: "" }).size == 4
+}
+
+test "each number of the import needs a row in numbers.csv, and being an old number isn't enough" {
+  given = samples.files(samples.phones("A:21"), earlier: "A,21,421,active\nB,22,522,retired")
+  imported = "To;Number\nx;421\nx;522\nx;22\ny;22\nx;0421\nx;2x\n421\n\"x\ny\";421"
+  expect problems_in(Files { ..given, imported }) == [
+    "exchange.csv:4: 22 was published, but has no row in numbers.csv",
+    "exchange.csv:6: 0421 was published, but has no row in numbers.csv",
+    "exchange.csv:7: \"2x\" can't be dialed: use 0-9, * and #",
+    "exchange.csv:8: a row has a different number of cells than the header",
+    "exchange.csv:9: a cell has a line break: remove it, or the stray quote before it",
+  ]
+  expect problems_in(Files { ..given, imported: "" })
+    == ["exchange.csv:1: there's no column named number"]
 }
