@@ -781,3 +781,14 @@ test "whichever rows numbers.csv loses, each number rings as it did or each lost
     }
   })
 }
+
+test "a number inside a feature is refused" with scenarios {
+  given = files(phones(rivals), forwards: "Yaviche,2101,no_answer,feature:voicemail:2101")
+  reason = "can't have 0-9, * or #, since a number inside a feature isn't rewritten"
+  with_input(given, () => {
+    expect_refusal("", "forwards.csv:2: \"feature:voicemail:2101\" {reason}")
+
+    write_input(files(phones(rivals), services: "Talea,911,Emergencias,yes,feature:siren;2101"))
+    expect_refusal("", "services.csv:2: \"feature:siren;2101\" {reason}")
+  })
+}
