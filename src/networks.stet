@@ -10,8 +10,11 @@ pub data Village { name: Text, key: Text }
 // When lines want the same number, the kind that's listed first keeps it.
 pub type Kind = emergency | service | group | phone
 
+// Something that the exchange does itself. Its name is never rewritten, so it can't hold a number.
+pub type Feature = Text where not it.bytes.any(key => key is '0'..='9' | '*' | '#')
+
 // A `local` number is dialed from the village of the line that refers to it.
-pub type Target = local(Number) | sim(Text) | outside(Text) | feature(Text)
+pub type Target = local(Number) | sim(Text) | outside(Text) | feature(Feature)
 
 // A `dialed` route is what a line rings by itself. The others are its forwarding rules.
 pub type When = dialed | always | busy | no_answer | unreachable
