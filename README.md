@@ -34,7 +34,8 @@ two stray quotes make of the rows between them. A quoted cell may have separator
 | reserved.csv | first, last, purpose | `8000,8999` reserves those numbers and all that begin with them, so `0,0` reserves everything that begins with 0. |
 
 A destination is a number in the row's own village, such as `2101`, or `outside:+529515550120`, or
-something that the exchange does itself, such as `feature:voicemail`.
+something that the exchange does itself, such as `feature:voicemail`. **A feature's name can't have
+0-9, `*` or `#`,** since a number inside it wouldn't be rewritten.
 
 ## What it writes
 - **exchange.csv** is the import. It has a row for each route: `number`, `village`, `kind`, `name`,

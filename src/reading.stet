@@ -1,6 +1,6 @@
 // Turns the input files into Networks, or says what's wrong with them.
 import ./exchange
-import ./networks { Kind, Line, Networks, Route, Target, When }
+import ./networks { Feature, Kind, Line, Networks, Route, Target, When }
 import ./numbers { Number, Reserved }
 import ./published { Entry, Status }
 import ./sheets { BadRow, Columns, Problem, Row }
@@ -287,7 +287,11 @@ fn parse_target(word: Str) -> Target {
   }
 
   if word.strip_prefix("feature:") is some(name) and not name.is_empty() and not name.has(' ') {
-    return :feature(name)
+    feature = Feature.of(name) else fail BadRow {
+      message: "\"{word}\" can't have 0-9, * or #, since a number inside a feature isn't rewritten",
+    }
+
+    return :feature(feature)
   }
 
   fail BadRow { message: "\"{word}\" isn't a local number, outside:NUMBER or feature:NAME" }

@@ -89,6 +89,21 @@ test "every bad group, service and range is reported" {
   ]
 }
 
+test "a feature's name may have anything but a key that's dialed, wherever it's a destination" {
+  key = each("0123456789*#_-:;/.+ó٧".char_list())
+  to = "feature:{each("", "a")}{key}{each("", "z")}"
+  (given, place) = each(
+    (samples.files(two_villages, groups: "A,30,Clinic,21 {to}"), "groups.csv:2:"),
+    (samples.files(two_villages, services: "A,911,Help,yes,{to} 21"), "services.csv:2:"),
+    (samples.files(two_villages, forwards: "A,21,busy,{to}"), "forwards.csv:2:"),
+  )
+  if numbers.is_dialable("{key}") {
+    expect problems_in(given) is [problem] and problem.starts_with("{place} \"{to}\" can't have")
+  } else {
+    expect problems_in(given) == []
+  }
+}
+
 test "a reference has to lead to a number that's in service in its own village" {
   files = samples.files(
     two_villages,
