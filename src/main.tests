@@ -792,3 +792,19 @@ test "a number inside a feature is refused" with scenarios {
     expect_refusal("", "services.csv:2: \"feature:siren;2101\" {reason}")
   })
 }
+
+const published_phones = "Talea:2101 Talea:2103 Yaviche:2101"
+
+test "a village that joins can't choose another's held prefix" with scenarios {
+  former = "Talea,42103,,,former"
+  with_input(files(phones(published_phones) + former), () => {
+    expect run_command("in before --prefix Yaviche=4").exit_code == 0
+    write_input(files(phones("{published_phones} Talea:2203 Yaviche:2203 Lachixila:2203") + former))
+    for vote in ["", "--prefix Yaviche=7"] {
+      expect_refusal(
+        "--keep before --prefix Lachixila=4 {vote}",
+        "oneplan: Lachixila can't choose 4: it's Yaviche's held prefix",
+      )
+    }
+  })
+}
