@@ -429,6 +429,24 @@ fn World.choice_of(self, line: Row) -> Text? {
   "{try @choices.first_where(choice => choice.village == line.village)?.prefix}"
 }
 
+// Returns the villages whose callers would reach the chooser's phones, where none was before.
+fn World.harmed_by(self, record: [Published], choice: Choice) -> List<Village> {
+  is_there_already = @lines().any(line => {
+    line.village == choice.village and held_number(record, line) == "{choice.prefix}{line.number}"
+  })
+
+  if is_there_already { return [] }
+  Village.all.filter(village => @prefix_of(record, village.name) == "{choice.prefix}")
+}
+
+// A choice that would harm another village has to be refused. It's then withdrawn.
+fn expect_prefixes_guarded(edit world: World, record: [Published]) {
+  fair = world.choices.filter(choice => world.harmed_by(record, choice).is_empty())
+  if fair == world.choices { return }
+  expect make_plan(world.files, world.choices) fails _
+  world.choices = fair
+}
+
 fn expect_choices_followed(world: World, output: Output, record: [Published], past: [Text]) {
   lines = world.lines()
   used = past + world.former + lines.map(line => line.number)
@@ -509,6 +527,7 @@ fn expect_history_held(
       world.hold(record)
     }
 
+    expect_prefixes_guarded(edit world, record)
     output = merge(world) catch keeping.Impossible(_) {
       fixed = world.lines().filter_map(line => fixed_number(record, line))
       expect not has_free_digits("", world.forbidden() + fixed)
