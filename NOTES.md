@@ -1,12 +1,9 @@
 # Notes
 
 ## Open questions
-- **What if a number can't go behind its village's chosen prefix,** because the result is reserved,
-  in the way of another number, or was once somebody's? The ticket for `--prefix` doesn't say, and
-  rules 1, 4, 5, 9, 11 and 13 come first. For now that line alone gets an ordinary replacement and a
-  warning. The run could be refused instead, so that the village votes again.
-- **May a village choose another's held prefix?** For now it may, and the other's new lines then get
-  a newly picked one, since a choice is set aside.
+- **May a village repeat a vote that gave it no number?** If there was no room to set the choice
+  aside, it may have become another village's held prefix. For now the same vote is then refused
+  with `--keep`, and has to be left off.
 
 ## Rules that must always hold
 1. No number that I can dial equals or begins another.
@@ -29,7 +26,7 @@
     replacement. So each plan's numbers.csv carries all the retired rows of the one that it kept.
 12. If I rerun with `--keep`, and the input and language haven't changed, neither has any file.
 13. Choosing a prefix never makes more numbers change. Nor does it leave me without a plan that I'd
-    have had otherwise.
+    have had otherwise, unless it's refused as another village's held prefix.
 14. Every row that I list is read as its own row, or the run is refused.
 
 ## Other rules
@@ -47,6 +44,7 @@ The owner has decided these:
   moves that needn't, or the input is refused.
 - The prefixes are set aside before any phone has one digit changed. So if 299 is the last free
   number, 209 becomes 299209 and not 299.
+- A line that can't go behind its village's chosen prefix gets another number and a warning.
 
 The rest are our own choices:
 - If one emergency code begins another, the input is refused, since neither may change.
@@ -100,6 +98,9 @@ And these, about `--prefix`:
 - The value is cut at its first `=`. A name with no letter or digit is a wrong form. Two spellings
   of one village count as giving it twice.
 - A choice may begin with 0, or begin another choice, as 7 does 72.
+- Only a village's own held number lets it choose another's held prefix. A retired one doesn't, and
+  nor does a new code that shares with a held one. The choice is then set aside like any other, so
+  the other village's new lines get a newly picked prefix.
 - Choices are served before held prefixes. If two lines would clash behind them, the one with the
   longer old number goes there, and on a tie the one that's read first.
 - A shared code tries each of its villages' choices in turn, and then no held prefix. A new code

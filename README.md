@@ -93,9 +93,13 @@ Yaviche's 2101 then becomes 72101, and Tabaá's 552101. Since 55210 would begin 
   replacement. A warning names it, and the village may want to choose again.
 - With `--keep`, the choice replaces the village's held prefix, for its new lines only. Later runs
   know it only through the held numbers.
+- A village can't choose another's held prefix, even if that village chooses anew, unless one of its
+  own held numbers is already its old number behind those digits. A choice may begin a held prefix,
+  or begin with one.
 
 The exit code is 2 if a value has another form, a village is given twice or two choose the same
-digits, and 1 if a village isn't in subscribers.csv. Nothing is written then.
+digits, and 1 if a village isn't in subscribers.csv or chooses another's held prefix. Nothing is
+written then.
 
 ## Running it again
 Once the directories are printed, give `--keep` the folder of the last plan that you published.
@@ -199,6 +203,7 @@ the import hasn't been tried on a real one. They don't say that a run finishes, 
 - That a numbers.csv which has lost a number of its exchange.csv is refused.
 - That choices are followed and set aside, and never make more numbers change. Generated votes go
   through four plans in a row, each of which is compared with the plan that has no votes.
+  That also tests which choices are refused as another village's held prefix.
 - The directories and shortcuts.txt. On generated networks, each name, number and "who answers" is
   held against the input and the import.
 - The counts and warnings that are printed.

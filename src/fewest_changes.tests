@@ -1,5 +1,6 @@
 // Compares how many lines keep their number with the most that could, by trying every choice. The
 // search uses none of the program's own rules.
+import ./holding
 import ./keeping
 import ./merging
 import ./plan { Plan }
@@ -217,7 +218,7 @@ type TightLines = List<(Village, TightNumber)> where it.size <= 8
 
 // There's hardly any room, and V0 has the held prefix 4. A code such as 2# may fit where no digits
 // do.
-test "choosing prefixes never changes more numbers, or loses the plan" (
+test "choosing prefixes never changes more numbers, or loses the plan unless one is another's" (
   lines: TightLines,
   ballots: [TightPrefix?; 4],
 ) {
@@ -227,13 +228,18 @@ test "choosing prefixes never changes more numbers, or loses the plan" (
   }
 
   choices = samples.choices(votes.map((prefix, village) => "V{village}={prefix}").join(" "))
+  fair = choices.filter(choice => choice.prefix != "4" or choice.village == "V0")
   listed = Set.of(["V0:21"] + lines.map(((village, at)) => "V{village}:{tight_numbers[at]}"))
   subscribers =
     samples.phones(listed.keys().join(" ")) + "V1,5,,,former\nV2,5,,,former\nV3,5,,,former"
   for more in ["", "3,3,", "3,3,\n422,422,", "2,3,", "2,3,\n422,422,"] {
     reserved = "0,1,\n5,9,\n400,420,\n423,499,\n{more}"
     files = samples.files(subscribers, reserved: reserved, earlier: "V0,21,421,active")
+    if fair != choices {
+      expect merging.make_plan(files, choices) fails holding.CantChoose { .. }
+    }
+
     unchosen = merging.make_plan(files) catch keeping.Impossible(_) { continue }
-    expect kept_in(merging.make_plan(files, choices)) >= kept_in(unchosen)
+    expect kept_in(merging.make_plan(files, fair)) >= kept_in(unchosen)
   }
 }

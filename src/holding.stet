@@ -1,4 +1,5 @@
 // Finds the lines that an earlier plan has numbered, and whether they can all keep those numbers.
+import ./choosing { Choice }
 import ./networks { Line, Networks }
 import ./numbers { Number, Reserved }
 import ./published { Entry }
@@ -6,13 +7,23 @@ import ./published { Entry }
 // There's a reason for each line that can't keep its published number.
 pub data CantHold { reasons: List<Text> }
 
+// There's a reason for each village whose held prefix another has chosen.
+pub data CantChoose { reasons: List<Text> }
+
 // What an earlier plan decides: a number for each line, and a prefix for each village, or none.
 pub data Settled { numbers: List<Number?>, prefixes: List<Text?> }
 
-pub fn settle(today: Networks, reserved: [Reserved], earlier: [Entry]) -> Settled {
+pub fn settle(
+  today: Networks,
+  reserved: [Reserved],
+  earlier: [Entry],
+  choices: [Choice],
+) -> Settled {
   held = held_numbers(today, earlier)
   check(today, reserved, held)
-  Settled { numbers: with_shared_codes(today, held), prefixes: prefixes_in(today, held) }
+  prefixes = prefixes_in(today, held)
+  check_choices(today, held, prefixes, choices)
+  Settled { numbers: with_shared_codes(today, held), prefixes }
 }
 
 // A new code takes the number of a held one that it shares with, and its own if it can.
@@ -45,6 +56,27 @@ fn prefixes_in(today: Networks, held: [Number?]) -> List<Text?> {
     best = try village.entry_list().min_by(entry => (-entry.value, entry.key.size, entry.key[..]))
     best.key
   })
+}
+
+// Fails if a village has chosen another's held prefix, unless it has a held number there already.
+fn check_choices(today: Networks, held: [Number?], prefixes: [Text?], choices: [Choice]) {
+  var new_choices = choosing.by_village(today, choices)
+  for at, line in today.lines {
+    prefix = new_choices[line.village] else continue
+    if held[at] == "{prefix}{line.number}" { new_choices[line.village] = none }
+  }
+
+  var reasons = List<Text>()
+  for at, chooser in today.villages {
+    prefix = new_choices[at] else continue
+    for other, owner in today.villages {
+      if prefixes[other] == prefix {
+        reasons.push("{chooser.name} can't choose {prefix}: it's {owner.name}'s held prefix")
+      }
+    }
+  }
+
+  if not reasons.is_empty() { fail CantChoose { reasons } }
 }
 
 // Returns the published number of each line, in their order, or none for a line that's new.

@@ -50,7 +50,7 @@ pub fn decide(
   earlier: [Entry],
   choices: [Choice],
 ) -> Decision {
-  settled = holding.settle(today, reserved, earlier)
+  settled = holding.settle(today, reserved, earlier, choices)
   held = SortedSet.of(settled.numbers.filter_map(number => "{try number}"))
   holders = holders_of(today, settled)
   emergencies = holders.filter(holder => holder.kind == :emergency)

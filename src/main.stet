@@ -135,6 +135,10 @@ fn main() -> u8 {
         print_error("oneplan: to let a line move, mark its row retired in numbers.csv")
         return refused
       }
+      holding.CantChoose(refusal) => {
+        for reason in refusal.reasons { print_error("oneplan: {reason}") }
+        return refused
+      }
       keeping.Impossible(reason) => {
         print_error("oneplan: {reason}")
         return refused

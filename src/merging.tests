@@ -443,7 +443,16 @@ fn World.harmed_by(self, record: [Published], choice: Choice) -> List<Village> {
 fn expect_prefixes_guarded(edit world: World, record: [Published]) {
   fair = world.choices.filter(choice => world.harmed_by(record, choice).is_empty())
   if fair == world.choices { return }
-  expect make_plan(world.files, world.choices) fails _
+  reasons = world.choices.flat_map(choice => {
+    world.harmed_by(record, choice).map(owner => {
+      "{choice.village} can't choose {choice.prefix}: it's {owner.name}'s held prefix"
+    })
+  })
+
+  expect make_plan(world.files, world.choices) fails holding.CantChoose {
+    reasons: reasons.sorted(),
+  }
+
   world.choices = fair
 }
 
@@ -543,6 +552,9 @@ fn expect_history_held(
     record = output.record()
     past.append(record.flat_map(row => [row.was, row.now]))
     world.hold(record)
+
+    // A choice that there was no room to set aside may be another village's held prefix by now.
+    expect_prefixes_guarded(edit world, record)
     expect merge(world).documents == output.documents
     if not world.choices.is_empty() {
       expect merge(World { ..world, choices: [] }).documents == output.documents
@@ -585,6 +597,14 @@ test "so does one that starts from any rows that were typed by hand" (
 test "held numbers may leave no room" {
   reservations = [0, 1, 2, 5, 6].map(range => (Step.reserve(u8(range)), u8(1)))
   expect_history_held(reservations + [(:phone(:a, 0), 0), (:phone(:a, 18), 0)])
+}
+
+test "a vote that couldn't be set aside is refused once it's another village's held prefix" {
+  given = samples.files(samples.phones("A:2 B:2"), reserved: "0,1,\n4,9,")
+  first = documents(make_plan(given, samples.choices("A=3")), :en)
+  again = Files { ..given, earlier: first[2].text }
+  expect make_plan(again, samples.choices("A=3")) fails holding.CantChoose { .. }
+  expect documents(make_plan(again), :en) == first
 }
 
 const example = embed "../example/"

@@ -211,9 +211,13 @@ test "the last free digits go behind a choice only if nobody else needs them" {
 
 test "where no digits are free, no line moves if a code fits behind the choice or the held prefix" {
   reserved = all_but_2_421_and_422 + "\n422,422,"
-  earlier = "A,2,2,active\nB,21,421,active"
-  given = files(phones("A:2 B:21 B:2# C:2*"), reserved: reserved, earlier: earlier)
-  expect proposed(given, "C=4") == "2 421 42# 42*"
+  unheld = files(phones("A:2 B:421 C:2*"), reserved: reserved)
+  expect proposed(unheld, "C=4") == "2 421 42*"
+
+  // C may choose B's prefix, since it has a number there.
+  earlier = "A,2,2,active\nB,21,421,active\nC,#,4#,active"
+  given = files(phones("A:2 B:21 B:2# C:2* C:#"), reserved: reserved, earlier: earlier)
+  expect proposed(given, "C=4") == "2 421 42# 42* 4#"
 
   alone = files(phones("A:2 B:21 B:2#"), reserved: reserved, earlier: "B,21,421,active")
   expect proposed(alone, "B=7") == "2 421 42#"
@@ -228,8 +232,10 @@ test "a choice is set aside, though none of its village's numbers move" {
 
 test "nor does another village get there by a held prefix, or by changing a digit" {
   held = files(phones("A:22 B:21 B:22"), earlier: "B,21,421,active")
-  expect proposed(held, "A=4") == "22 421 322"
+  expect proposed(held, "A=42") == "22 421 322"
   expect proposed(held, "A=45") == "22 421 422"
+  expect proposed(files(phones("A:22 B:21 B:22"), earlier: "B,21,4521,active"), "A=4")
+    == "22 4521 322"
 
   reserved = "0,1,\n22,29,\n3,9,\n200,209,\n213,219,"
   crowded = files(phones("A:2101 B:2101"), reserved: reserved)
