@@ -808,3 +808,33 @@ test "a village that joins can't choose another's held prefix" with scenarios {
     }
   })
 }
+
+test "a former number isn't given out once its row has left the list" with scenarios {
+  with_input(files(phones(published_phones) + "Talea,42103,,,former"), () => {
+    no_emergency = "oneplan: warning: no village has an emergency code\n"
+    expect run_command("in plan1 --prefix Yaviche=4") == CommandResult {
+      stdout: """
+        Village  Kept  Changed
+        Talea       2        0
+        Yaviche     0        1
+
+        """,
+      stderr: no_emergency,
+    }
+
+    write_input(files(phones("{published_phones} Yaviche:2103")))
+    expect run_command("in plan2 --keep plan1 --prefix Yaviche=4") == CommandResult {
+      stdout: """
+        Village  Held  Kept  Changed  Retired
+        Talea       2     0        0        0
+        Yaviche     1     0        1        0
+
+        """,
+      stderr: no_emergency
+        + "oneplan: warning: Yaviche's 2103 can't go behind 4, and becomes 32103\n",
+    }
+
+    expect recorded("plan1").last() == "Talea,42103,42103,retired"
+    expect recorded("plan2").last() == "Talea,42103,42103,retired"
+  })
+}
