@@ -371,7 +371,7 @@ fn World.prefix_of(self, record: [Published], village: Str) -> Text? {
   prefixes.min_by(prefix => (-prefixes.count(other => other == prefix), prefix.size, prefix[..]))
 }
 
-// `past` has both numbers of every row of every plan so far, whatever the last numbers.csv says.
+// `past` has every old, new and former number of the plans so far, whatever numbers.csv says.
 fn expect_plan_held(world: World, output: Output, record: [Published], past: [Text]) {
   lines = world.lines()
   used = past + world.former + lines.map(line => line.number)
@@ -550,7 +550,7 @@ fn expect_history_held(
     if not world.choices.is_empty() { expect_choices_followed(world, output, record, past) }
 
     record = output.record()
-    past.append(record.flat_map(row => [row.was, row.now]))
+    past.append(record.flat_map(row => [row.was, row.now]) + world.former)
     world.hold(record)
 
     // A choice that there was no room to set aside may be another village's held prefix by now.

@@ -56,6 +56,10 @@ fn entries_of(merged: Plan) -> List<Entry> {
     }
   }
 
+  claim every former in merged.today.former_numbers {
+    any entry in result { entry.old_number == former }
+  }
+
   active = List.filled_by(merged.lines.size, at => {
     was = merged.today.lines[at]
     Entry {
