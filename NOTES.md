@@ -22,9 +22,11 @@
    them.
 10. With `--keep`, a published number stays with its line while that line is listed. If it can't
     without breaking another of these rules, I get a refusal that names it.
-11. No number that was ever published, however many plans ago, is given to somebody else as a
-    replacement. So each plan's numbers.csv carries all the retired rows of the one that it kept.
-12. If I rerun with `--keep`, and the input and language haven't changed, neither has any file.
+11. No number that an earlier plan recorded as somebody's, however many plans ago, is given to
+    somebody else as a replacement. That includes former numbers. So each plan's numbers.csv has
+    those, and carries all the retired rows of the one that it kept.
+12. If I rerun with `--keep`, and the input and language haven't changed, neither has any file,
+    except that an older numbers.csv gains the rows for former numbers that it lacks.
 13. Choosing a prefix never makes more numbers change. Nor does it leave me without a plan that I'd
     have had otherwise, unless it's refused as another village's held prefix.
 14. Every row that I list is read as its own row, or the run is refused.
@@ -90,7 +92,8 @@ And these, about `--keep`:
   code tries each of its villages' prefixes in turn. If those lines would take the last free digits
   while another still needs a number, the last of them gets an ordinary replacement.
 - In numbers.csv, the status can't be left empty. The active rows are written in the order of the
-  input, and then the retired ones, as they were spelled and ordered.
+  input, then the kept plan's retired ones, as they were spelled and ordered, and then those for
+  former numbers, with the village's first spelling.
 - The kept exchange.csv needs only its `number` column. If it's a broken link, it can't be read.
 - A village that has only retired rows needn't be in subscribers.csv. Its rows are still carried.
 

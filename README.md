@@ -46,7 +46,9 @@ something that the exchange does itself, such as `feature:voicemail`. **A featur
 - **shortcuts.txt** lists, by village, each code and number that will stop working, what to dial in
   its place, and who answers if you forget.
 - **numbers.csv** records what was published, with the columns `village`, `old_number`, `number` and
-  `status`. Each village's every phone, group and code has an `active` row, shared or not.
+  `status`. Each village's every phone, group and code has an `active` row, shared or not. Each
+  `former` number has a `retired` row at the end, with that number in both columns, unless a row of
+  its village already has it as `old_number`.
 
 The pages are in Spanish, or in English with `--language en`.
 
@@ -120,7 +122,8 @@ They get 52102 and 52151, and nobody else's number changes:
 
 That folder's numbers.csv is read like any input file, and so is its exchange.csv if it has one. The
 import and the pages cover the whole plan, and still compare with the old numbers. If the input and
-the language haven't changed, neither has any file.
+the language haven't changed, neither has any file, except that an older numbers.csv gains the rows
+for former numbers.
 
 - **Held.** A line whose village and old number have an `active` row keeps that row's number,
   whatever its name, sim or destinations now are, and even if a joining village has that number.
@@ -131,7 +134,8 @@ the language haven't changed, neither has any file.
   shorter on a tie, then the lower.
 - **Retired** counts the rows whose lines have left the input since that plan, and each gets a
   warning. They stay in every later numbers.csv as `retired`, and neither of their numbers is ever
-  given out as a replacement. A line that comes back is new.
+  given out as a replacement. A line that comes back is new. The rows for former numbers are carried
+  and respected in the same way, but aren't counted or warned of.
 
 The run is refused if numbers.csv has a bad row or two active rows for one line, or if a village
 with active rows isn't in subscribers.csv. It's also refused if a number can't be held, as when it's
@@ -164,6 +168,7 @@ names.
 - Each line has an `active` row with its village, its old number and its number. No other row is
   active.
 - The old number and the number in each row of the earlier plan are still there.
+- Each former number is the old number in a row of its village.
 
 **Proved,** of a run that exits with 0, other than one that only prints help (src/main.stet):
 - It has saved files named exchange.csv, shortcuts.txt and numbers.csv, and a directory for each

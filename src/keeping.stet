@@ -69,7 +69,7 @@ pub fn decide(
   }))
 
   old_numbers = today.lines.map(line => "{line.number}")
-    + today.former_numbers.map(number => "{number}")
+    + today.former_numbers.map(former => "{former.number}")
     + earlier.map(entry => "{entry.old_number}")
     + earlier.map(entry => "{entry.number}")
   loop {

@@ -50,7 +50,7 @@ data Row { village: Text, number: Text, kind: Text, name: Text, when: Text, to: 
 data World {
   files: Files,
   rows: List<Row> = [],
-  former: List<Text> = [],
+  former: List<(Village, Text)> = [],
   reserved: List<Range> = [],
   choices: List<Choice> = [],
 }
@@ -58,6 +58,8 @@ data World {
 fn World.numbers_in(self, village: Village) -> List<Text> {
   Set.of(@rows.filter(row => row.village == village.name).map(row => row.number)).keys()
 }
+
+fn World.former_numbers(self) -> List<Text> { @former.map(((_, number)) => number) }
 
 // Returns the first row of each line. No two lines have the same name.
 fn World.lines(self) -> List<Row> { @rows.group_by(row => row.name).map((_, rows) => rows[0]) }
@@ -105,7 +107,7 @@ fn build(steps: [Step]) -> World {
       :phone(v, n) => world.add(v, pool[n], "phone", ["sim:{world.rows.size}"])
       :former(v, n) => {
         world.files.subscribers.add("{v.name},{pool[n]},,,former\n")
-        world.former.push(pool[n])
+        world.former.push((v, pool[n]))
       }
       :group(v, n, x, y) => world.add(v, pool[n], "group", [world.choose(v, x), world.choose(v, y)])
       :short_code(v, n, to) => world.add(v, pool[n], "service", [world.choose(v, to)])
@@ -228,7 +230,7 @@ fn expect_rules_kept(world: World, output: Output, held: [Text]) {
 
     if now != row.number {
       expect row.kind != "emergency"
-      expect held.has(now) or not world.former.any(former => former.starts_with(now))
+      expect held.has(now) or not world.former_numbers().any(former => former.starts_with(now))
       expect held.has(now) or not world.rows.any(other => other.number.starts_with(now))
       expect not clash(now, "911") and not clash(now, "112")
     }
@@ -374,7 +376,7 @@ fn World.prefix_of(self, record: [Published], village: Str) -> Text? {
 // `past` has every old, new and former number of the plans so far, whatever numbers.csv says.
 fn expect_plan_held(world: World, output: Output, record: [Published], past: [Text]) {
   lines = world.lines()
-  used = past + world.former + lines.map(line => line.number)
+  used = past + world.former_numbers() + lines.map(line => line.number)
   taken = world.forbidden() + lines.map(line => output.new_number(line))
   for line in lines {
     now = output.new_number(line)
@@ -403,8 +405,15 @@ fn expect_plan_held(world: World, output: Output, record: [Published], past: [Te
   }
 
   left = record.filter(row => not lines.any(line => row.is_for(line)))
-  expect output.record().filter(row => not lines.any(line => row.is_for(line)))
-    == left.map(row => Published { ..row, status: "retired" })
+  var retired = left.map(row => Published { ..row, status: "retired" })
+  for (village, number) in world.former {
+    if not world.numbers_in(village).has(number)
+        and not retired.any(row => row.village == village.name and row.was == number) {
+      retired.push(Published { village: village.name, was: number, now: number, status: "retired" })
+    }
+  }
+
+  expect output.record().filter(row => not lines.any(line => row.is_for(line))) == retired
 }
 
 const ballots = [
@@ -458,7 +467,7 @@ fn expect_prefixes_guarded(edit world: World, record: [Published]) {
 
 fn expect_choices_followed(world: World, output: Output, record: [Published], past: [Text]) {
   lines = world.lines()
-  used = past + world.former + lines.map(line => line.number)
+  used = past + world.former_numbers() + lines.map(line => line.number)
   taken = world.forbidden() + lines.map(line => output.new_number(line))
   var blocked = world.forbidden() + world.choices.map(choice => "{choice.prefix}")
   var others = List<Text>(), warnings = Set<Text>()
@@ -550,7 +559,7 @@ fn expect_history_held(
     if not world.choices.is_empty() { expect_choices_followed(world, output, record, past) }
 
     record = output.record()
-    past.append(record.flat_map(row => [row.was, row.now]) + world.former)
+    past.append(record.flat_map(row => [row.was, row.now]) + world.former_numbers())
     world.hold(record)
 
     // A choice that there was no room to set aside may be another village's held prefix by now.

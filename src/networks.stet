@@ -36,11 +36,13 @@ pub fn Line.can_share(self, other: Line) -> Bool {
   }
 }
 
+// A number that's out of service, but that people may still dial.
+pub data Former { village: Size, number: Number }
+
 pub type Networks {
   pub readonly villages: List<Village> = [],
   pub readonly lines: List<Line> = [],
-  // Numbers that are out of service, but that people may still dial.
-  pub readonly former_numbers: List<Number> = [],
+  pub readonly former_numbers: List<Former> = [],
   positions: Map<(Size, Text), Size> = Map(),
 }
   // The import tells villages apart by name alone, and routes emergency calls by it.
@@ -118,7 +120,11 @@ pub fn Networks.add_route(edit self, at: Size, take route: Route) {
   @lines[at].routes.push(route)
 }
 
-pub fn Networks.add_former_number(edit self, take number: Number) { @former_numbers.push(number) }
+pub fn Networks.add_former_number(edit self, village: Size, take number: Number) {
+  require village < @villages.size
+
+  @former_numbers.push(Former { village, number })
+}
 
 expect village_key("  Santa María  YAVICHE ") == "santamariayaviche"
 expect Village { name: "  Santa María  YAVICHE ", key: "" }.slug() == "santa-maria-yaviche"

@@ -178,7 +178,7 @@ fn replacements_are_new(today: Networks, earlier: [Entry], proposal: [Number]) -
   }
 
   today.lines.all(line => not begins_with_any(line.number.bytes, replacements))
-    and today.former_numbers.all(number => not begins_with_any(number.bytes, replacements))
+    and today.former_numbers.all(former => not begins_with_any(former.number.bytes, replacements))
     and earlier.all(entry => {
       not begins_with_any(entry.number.bytes, replacements)
         and not begins_with_any(entry.old_number.bytes, replacements)

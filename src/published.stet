@@ -57,7 +57,9 @@ fn entries_of(merged: Plan) -> List<Entry> {
   }
 
   claim every former in merged.today.former_numbers {
-    any entry in result { entry.old_number == former }
+    any entry in result {
+      entry.village == former.village and entry.old_number == former.number
+    }
   }
 
   active = List.filled_by(merged.lines.size, at => {
@@ -72,7 +74,26 @@ fn entries_of(merged: Plan) -> List<Entry> {
   })
 
   unheld = merged.earlier.filter(entry => entry.held_line(merged.today) is none)
-  active + unheld.map(entry => Entry { ..entry, status: :retired })
+  retired = unheld.map(entry => Entry { ..entry, status: :retired })
+  with_former_numbers(merged.today, active + retired)
+}
+
+// Adds a retired row for each former number that its village doesn't have as an old number yet.
+fn with_former_numbers(today: Networks, take entries: List<Entry>) -> List<Entry> {
+  var recorded = Set.of(entries.filter_map(entry => (try entry.village, "{entry.old_number}")))
+  for former in today.former_numbers {
+    if recorded.add((former.village, former.number)) {
+      entries.push(Entry {
+        village_name: today.villages[former.village].name,
+        village: former.village,
+        old_number: former.number,
+        number: former.number,
+        status: :retired,
+      })
+    }
+  }
+
+  entries
 }
 
 // Returns the earlier plan's active rows whose lines have left the input.

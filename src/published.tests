@@ -20,6 +20,7 @@ test "each line of each village has an active row, shared or not" {
     B,911,911,active
     A,*1,*1,active
     B,*1,*1,active
+    A,22,22,retired
 
     """
 }
@@ -41,6 +42,32 @@ test "a row whose line has left is retired with one warning, and every retired r
 
   again = merging.make_plan(Files { ..given, earlier: record(merged) })
   expect summary.warnings(again, []) == [] and record(again) == record(merged)
+}
+
+test "former numbers come last and in order, unless their village has them as old numbers" {
+  formers = "B:9 A:21 b:9 B:21 A:30 B:30 a:421 A:530 C:9".words()
+    .map(former => { "{former.replace(":", ",")},,,former\n" })
+
+  earlier = "a,30,530,retired\nA,21,421,active\nGone,9,9,retired"
+  given = files(phones("A:21") + formers.join(""), earlier: earlier)
+  merged = merging.make_plan(given)
+  expect record(merged) == """
+    village,old_number,number,status
+    A,21,421,active
+    a,30,530,retired
+    Gone,9,9,retired
+    B,9,9,retired
+    B,21,21,retired
+    B,30,30,retired
+    A,421,421,retired
+    A,530,530,retired
+    C,9,9,retired
+
+    """
+
+  again = merging.make_plan(Files { ..given, earlier: record(merged) })
+  expect record(again) == record(merged)
+  expect newly_retired(merged) == [] and newly_retired(again) == []
 }
 
 type Keys = List<u8> where it.size <= 12

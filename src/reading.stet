@@ -94,7 +94,7 @@ fn Reader.add_subscriber(edit self, row: Row) {
   number = row.number("number")
   match row.cell("status").lower_ascii() {
     "" | "active" => @add_phone(village, number, row)
-    "former" => @networks.add_former_number(number)
+    "former" => @networks.add_former_number(village, number)
     else => fail BadRow { message: "the status has to be active or former" }
   }
 }

@@ -17,7 +17,8 @@ test "subscribers are read as a spreadsheet saves them" {
 
 test "a former subscriber leaves only a number, which may have been reissued" {
   found = read(samples.files("A,21,,,Former\nA,21,Luz,7,active\n")).networks
-  expect found.former_numbers == ["21"] and found.lines.size == 1
+  expect found.former_numbers == [networks.Former { village: 0, number: "21" }]
+    and found.lines.size == 1
 }
 
 test "every bad subscriber is reported" {

@@ -86,7 +86,7 @@ pub spec fn is_held(before: [Line], earlier: [Entry], number: Str) -> Bool {
 // Whether nobody who dials a number from the past would reach `number`, even partway through.
 pub spec fn was_never_used(today: Networks, earlier: [Entry], number: [u8]) -> Bool {
   (every line in today.lines { not begins(number, line.number.bytes) })
-    and (every former in today.former_numbers { not begins(number, former.bytes) })
+    and (every former in today.former_numbers { not begins(number, former.number.bytes) })
     and every entry in earlier {
       not begins(number, entry.number.bytes) and not begins(number, entry.old_number.bytes)
     }
