@@ -4,14 +4,16 @@ import csv
 import os
 import random
 import re
+import shutil
 import subprocess
 
 PROGRAM = os.environ["PROGRAM"]
 
 
-def run(*arguments):
+def run(*arguments, exit_code=0):
     done = subprocess.run([PROGRAM, *arguments], capture_output=True, text=True)
-    assert done.returncode == 0, done.stderr[:1000]
+    assert done.returncode == exit_code, done.stderr[:1000]
+    return done.stderr
 
 
 def write(path, header, rows):
@@ -134,6 +136,23 @@ assert merge("same", [span(2000, 3999)] * 50, [("0", "0"), ("8000", "8999")]) ==
 run("same", "again", "--keep", "same-plan")
 for file in os.listdir("same-plan"):
     assert read(f"again/{file}") == read(f"same-plan/{file}"), f"{file} changed"
+
+# A numbers.csv that has lost all of its rows is refused, and each number is named once.
+lost = sorted({row["number"] for row in published("again")})
+write("again/numbers.csv", "village old_number number status", [])
+errors = run("same", "refused", "--keep", "again", exit_code=1)
+assert [line.split()[1] for line in errors.splitlines()] == lost and not os.path.exists("refused")
+
+# Half of these former numbers are in service again, and each of the others gains a row.
+former = [(f"Pueblo {index}", number) for number in span(3000, 4999) for index in range(50)]
+shutil.copytree("same", "former")
+phones = [f"{line},".split(",") for line in read("same/subscribers.csv").splitlines()[1:]]
+phones += [[*line, "", "", "former"] for line in former]
+write("former/subscribers.csv", "village number name sim status", phones)
+run("former", "former-plan", "--keep", "same-plan")
+assert read("former-plan/numbers.csv") == read("same-plan/numbers.csv") + "".join(
+    f"{village},{number},{number},retired\n" for village, number in former if number >= "4000"
+)
 
 # Each village loses and gains a tenth, and one joins that has another's published numbers.
 later = [span(2200, 4199)] * 50 + [span(52000, 53999)]
