@@ -23,7 +23,7 @@ The input folder has five CSV files in UTF-8. All are needed, even one that has 
 In a spreadsheet, format the numbers as text, or 066 will lose its zero.
 
 **No cell may have a line break,** even in a header or a column that's ignored, since that's what
-two stray quotes make of the rows between them. A quoted cell may have separators and doubled quotes.
+two stray quotes make of the rows between them. Quoted separators and doubled quotes are fine.
 
 | File | Columns | |
 |-|-|-|
@@ -144,11 +144,11 @@ the same for all. Each such number is named.
 
 A numbers.csv that has lost rows is refused too. Each `number` in the kept exchange.csv has to be in
 that column of numbers.csv, active or retired, and each that isn't is named. **A loss can't be seen
-if the folder has no exchange.csv.** Nor can a lost row that was already retired, or one whose number
-is in another row too, as a shared code's is.
+if the folder has no exchange.csv.** Nor can a lost row that was already retired, or one whose
+number is in another row too, as a shared code's is.
 
 **Marking a row `retired` by hand frees its line to move.** The line is then new. Don't delete the
-row, or its number could be given to somebody else.
+row. That's a loss like any other, and if it can't be seen, the number could go to somebody else.
 
 If a printed plan is older than numbers.csv, run its own lists again without `--keep`, check that
 exchange.csv is the same, and keep that folder.
