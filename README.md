@@ -168,7 +168,7 @@ names.
 - Each line has an `active` row with its village, its old number and its number. No other row is
   active.
 - The old number and the number in each row of the earlier plan are still there.
-- Each former number is the old number in a row of its village.
+- Each former number is the old number in some row. That the row names its village is only tested.
 
 **Proved,** of a run that exits with 0, other than one that only prints help (src/main.stet):
 - It has saved files named exchange.csv, shortcuts.txt and numbers.csv, and a directory for each
