@@ -109,11 +109,12 @@ fn kept_by_program(room: Room, entries: [Entry]) -> Int? {
 fn kept_in(merged: Plan) -> Int { merged.positions().count(at => not merged.is_changed(at)) }
 
 const pool = [
-  "2", "3", "22", "23", "222", "232", "33", "91", "910", "*1", "*12", "#", "11", "110", "1120",
+  "2", "3", "22", "23", "222", "223", "232", "33", "91", "910", "*1", "*12", "#", "11", "110",
+  "1120",
 ]
 
 type Village = Int where 0 <= it < 4
-type Pick = Int where 0 <= it < 15
+type Pick = Int where 0 <= it < 16
 type Copies = Size where 1 <= it <= 3
 type Picks = List<(Village, Pick, Use, Copies)> where it.size <= 8
 
@@ -139,6 +140,18 @@ test "no other plan would keep more numbers" (picks: Picks, is_full: Bool) {
     entries = entries_for(room, picks, is_full)
     expect kept_by_program(room, entries) == most_kept(room, entries, [], false)
   }
+}
+
+// Generated picks seldom have this many numbers that begin one another.
+test "no other plan would keep more of any set of nested phone numbers" {
+  nested = ["2", "3", "22", "23", "222", "223", "232", "33"]
+  subset = each(0..(1 << nested.size))
+  var entries = List<Entry>()
+  for at, number in nested {
+    if ((subset >> at) & 1) == 1 { entries.push(Entry { village: at % 3, number, use: :phone }) }
+  }
+
+  expect kept_by_program(:wide, entries) == most_kept(:wide, entries, [], false)
 }
 
 // Some of the entries are published first, and the others are then added.

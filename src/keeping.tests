@@ -78,25 +78,3 @@ test "a held number never moves to make room" {
     files(phones("A:2 A:3 B:3"), reserved: reserved, earlier: earlier)
   ) fails Impossible.no_room_beside_held
 }
-
-type Pick = Int where 0 <= it < 24
-
-test "no other choice would keep more numbers" (picks: [Pick; 8]) {
-  pool = ["2", "3", "22", "23", "222", "223", "232", "33"]
-  chosen = Set.of(picks).keys().map(pick => (pick / 8, pool[pick % 8]))
-  var most = 0
-  for subset in 0..(1 << chosen.size) {
-    var kept = List<Str>()
-    for at, (_, number) in chosen {
-      is_wanted = ((subset >> at) & 1) == 1
-      if is_wanted and kept.all(n => not n.starts_with(number) and not number.starts_with(n)) {
-        kept.push(number)
-      }
-    }
-
-    most = max(most, kept.size)
-  }
-
-  list = chosen.map(((village, number)) => "V{village}:{number}").join(" ")
-  expect movers(files(phones(list))).words().count() == chosen.size - most
-}

@@ -811,7 +811,6 @@ test "a village that joins can't choose another's held prefix" with scenarios {
 
 test "a former number isn't given out once its row has left the list" with scenarios {
   with_input(files(phones(published_phones) + "Talea,42103,,,former"), () => {
-    no_emergency = "oneplan: warning: no village has an emergency code\n"
     expect run_command("in plan1 --prefix Yaviche=4") == CommandResult {
       stdout: """
         Village  Kept  Changed
@@ -836,5 +835,105 @@ test "a former number isn't given out once its row has left the list" with scena
 
     expect recorded("plan1").last() == "Talea,42103,42103,retired"
     expect recorded("plan2").last() == "Talea,42103,42103,retired"
+  })
+}
+
+const no_emergency = "oneplan: warning: no village has an emergency code\n"
+
+test "a spreadsheet's lists are merged, and a group keeps its number before a phone"
+    with scenarios {
+  subscribers = "\u{feff}Name;Number;Village;SIM;Notes\r\n"
+    + "\"Luz; \"\"La Güera\"\"\";2101;Talea;334070000000101;x\r\n;;;;\r\n"
+    + "Zenón;2203;Tabaá;334070000000102;\r\nCelso;2204;TABAA;334070000000103;\r\n"
+  given = files("", groups: "tabaa,2101,Topiles,2203", services: "Talea,066,Policía,yes,2101")
+  with_input(given, () => {
+    write_file("in/subscribers.csv", subscribers)
+    expect run_command("in out --language en") == CommandResult {
+      stdout: "Village  Kept  Changed\nTalea       1        1\nTabaá       3        0\n",
+      stderr: "oneplan: warning: emergency code 066 won't connect from Tabaá\n",
+    }
+  })
+}
+
+test "a number that would begin another behind the choice gets a picked prefix" with scenarios {
+  with_input(files(phones("Talea:2101 Talea:2102 Yaviche:210 Yaviche:2101")), () => {
+    expect run_command("in out --prefix Yaviche=7") == CommandResult {
+      stdout: "Village  Kept  Changed\nTalea       2        0\nYaviche     0        2\n",
+      stderr: no_emergency
+        + "oneplan: warning: Yaviche's 210 can't go behind 7, and becomes 3210\n",
+    }
+
+    expect changes() == ["Yaviche 210 3210", "Yaviche 2101 72101"]
+  })
+}
+
+test "a line that gives back the last free digits behind its choice gets a warning" with scenarios {
+  reserved = "0,1,\n3,3,\n5,9,\n400,421,\n423,499,"
+  with_input(files(phones("Talea:2 Yaviche:22 Tabaá:22"), reserved: reserved), () => {
+    expect run_command("in out --prefix Yaviche=4") == CommandResult {
+      stdout: """
+        Village  Kept  Changed
+        Talea       1        0
+        Yaviche     0        1
+        Tabaá       0        1
+
+        """,
+      stderr: no_emergency
+        + "oneplan: warning: Yaviche's 22 can't go behind 4, and becomes 422222\n",
+    }
+  })
+}
+
+test "a choice that has become another village's held prefix can't be repeated" with scenarios {
+  with_input(files(phones("Talea:2 Yaviche:2"), reserved: "0,1,\n4,9,"), () => {
+    expect run_command("in plan1 --prefix Talea=3") == CommandResult {
+      stdout: "Village  Kept  Changed\nTalea       1        0\nYaviche     0        1\n",
+      stderr: no_emergency,
+    }
+
+    expect recorded("plan1") == ["Talea,2,2,active", "Yaviche,2,32,active"]
+    expect_refusal(
+      "--keep plan1 --prefix Talea=3",
+      "oneplan: Talea can't choose 3: it's Yaviche's held prefix",
+    )
+  })
+}
+
+test "an emergency code that begins another exits with 1" with scenarios {
+  services = "Talea,066,Policía,yes,2101\nYaviche,06,Auxilio,yes,2102"
+  with_input(files(phones("Talea:2101 Yaviche:2102"), services: services), () => {
+    expect_refusal(
+      "",
+      "oneplan: emergency code 06 begins emergency code 066, and neither may change",
+    )
+  })
+}
+
+test "a number that can't be held is reported before a choice that's refused" with scenarios {
+  given = files(
+    phones("Talea:2101 Yaviche:2101"),
+    reserved: "42,42,Radio",
+    earlier: "Talea,2101,2101,active\nYaviche,2101,42101,active",
+  )
+  with_input(given, () => {
+    expect_refusal(
+      "--keep before --prefix Talea=4",
+      """
+        oneplan: Yaviche's 2101 can't keep 42101: it clashes with a reserved range
+        oneplan: to let a line move, mark its row retired in numbers.csv
+        """,
+    )
+  })
+}
+
+test "a plan isn't added to a folder that has other files" with scenarios {
+  with_input(files(phones("Talea:2101 Yaviche:2101")), () => {
+    write_file("out/notes.txt", "Asamblea\n")
+    expect run_command("in out") == CommandResult {
+      exit_code: 3,
+      stderr: "oneplan: can't write the plan: \"out\": it already exists\n",
+    }
+
+    expect saved_files() == [("notes.txt", "Asamblea\n")]
   })
 }

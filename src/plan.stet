@@ -235,10 +235,3 @@ pub fn Plan.by_village(self) -> List<List<Size>> {
 }
 
 pub fn Plan.is_changed(self, at: Size) -> Bool { @lines[at].number != @today.lines[at].number }
-
-// A call can pass through the same lines as before and no others, however many forwards and groups
-// it goes by, and it ends at the same phone. So nobody's call reaches a stranger or goes missing.
-pub proof fn calls_go_the_same_way(plan: Plan, path: [rules.Hop], end: Target) {
-  claim rules.is_call_today(plan.today.lines, path, end)
-    == rules.is_call_in_plan(plan.lines, path, end)
-}

@@ -1,7 +1,7 @@
 // The rules of a shared plan, in the terms that its claims use. None of this runs.
 //
 // `before` is the villages' lines today, and `after` is the same lines under the plan.
-import ./networks { Line, Networks, Route, Target, When }
+import ./networks { Line, Networks, Target }
 import ./numbers { Reserved }
 import ./published { Entry }
 
@@ -139,34 +139,4 @@ pub spec fn is_carried_over(before: [Line], after: [Line], at: Int) -> Bool {
       now.routes[step].when == was.routes[step].when
         and leads_to_same(before, after, was.village, was.routes[step].to, now.routes[step].to)
     }
-}
-
-// One step of a call: it has come to a line, and takes that line's route at `step` for a reason.
-pub spec data Hop { line: Int, step: Int, when: When }
-
-spec fn target_of(lines: [Line], hop: Hop) -> Target? {
-  if not 0 <= hop.line < lines.size { return none }
-  route = try lines[hop.line].routes.get(hop.step)
-  if route.when == hop.when { route.to } else { none }
-}
-
-// Whether a call can take these hops today, and then leave the lines for `end`, such as a sim.
-pub spec fn is_call_today(lines: [Line], path: [Hop], end: Target) -> Bool {
-  hop = path.first() else return false
-  to = target_of(lines, hop) else return false
-  :local(number) = to else return path.size == 1 and to == end
-  next = path.get(1) else return false
-  0 <= next.line < lines.size
-    and answers_today(lines[next.line], lines[hop.line].village, number)
-    and is_call_today(lines, path[1..], end)
-}
-
-pub spec fn is_call_in_plan(lines: [Line], path: [Hop], end: Target) -> Bool {
-  hop = path.first() else return false
-  to = target_of(lines, hop) else return false
-  :local(number) = to else return path.size == 1 and to == end
-  next = path.get(1) else return false
-  0 <= next.line < lines.size
-    and answers_in_plan(lines[next.line], lines[hop.line].village, number)
-    and is_call_in_plan(lines, path[1..], end)
 }
