@@ -1,13 +1,12 @@
 // The prefixes that villages have chosen for themselves, with --prefix VILLAGE=DIGITS.
 import ./networks { Networks }
 import ./numbers { Number }
+import ./refusals { Problem, refuse_any }
 
 // `key` is what all spellings of the village's name have in common.
 pub data Choice { village: Text, key: Text, prefix: Number }
 
 pub data BadChoice { message: Text }
-
-pub data UnknownVillages { names: List<Text> }
 
 const max_digits = 3
 
@@ -58,9 +57,9 @@ pub fn parse(values: [(Text, Text)]) -> List<Choice> {
 // A misspelled village's vote would otherwise be lost.
 pub fn check_villages(today: Networks, choices: [Choice]) {
   unknown = choices.filter(choice => not today.villages.any(village => village.key == choice.key))
-  if not unknown.is_empty() {
-    fail UnknownVillages { names: unknown.map(choice => choice.village) }
-  }
+  refuse_any(unknown.map(choice => {
+    Problem { message: "{choice.village} chose a prefix, but isn't in subscribers.csv" }
+  }))
 }
 
 // Returns what each village chose, in their order, or none for one that didn't.

@@ -34,7 +34,10 @@ test "a village is matched as in the input files, and each that isn't there is n
   known = choices("san-juan=8 TABAA=55")
   expect check_villages(today, known) succeeds
   expect by_village(today, known) == [none, "55", "8"]
-  expect check_villages(today, choices("Yaee=6 Talea=7 Taba=8")) fails UnknownVillages {
-    names: ["Yaee", "Taba"],
-  }
+
+  misspelled = choices("Yaee=6 Talea=7 Taba=8")
+  expect refusals.reasons_against(() => check_villages(today, misspelled)) == [
+    "Yaee chose a prefix, but isn't in subscribers.csv",
+    "Taba chose a prefix, but isn't in subscribers.csv",
+  ]
 }

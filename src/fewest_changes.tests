@@ -1,11 +1,10 @@
 // Compares how many lines keep their number with the most that could, by trying every choice. The
 // search uses none of the program's own rules.
-import ./holding
-import ./keeping
 import ./merging
 import ./plan { Plan }
 import ./published
 import ./reading { Files }
+import ./refusals
 import ./samples
 
 // Two `balance` codes with one number can share it, and so can two of `voicemail` or `emergency`.
@@ -101,9 +100,16 @@ fn files_for(room: Room, entries: [Entry]) -> Files {
   files
 }
 
+// Returns none if there's no plan. Any other refusal fails the test.
+fn plan_for(files: Files) -> Plan? {
+  merging.make_plan(files) catch refusal {
+    expect refusals.says_no_plan_exists(refusal)
+    return none
+  }
+}
+
 fn kept_by_program(room: Room, entries: [Entry]) -> Int? {
-  merged = merging.make_plan(files_for(room, entries)) catch keeping.Impossible(_) { return none }
-  kept_in(merged)
+  kept_in(try plan_for(files_for(room, entries)))
 }
 
 fn kept_in(merged: Plan) -> Int { merged.positions().count(at => not merged.is_changed(at)) }
@@ -165,10 +171,7 @@ test "nor would one that holds the same numbers" (
     var entries = entries_for(room, picks, is_full)
     if backward { entries.reverse() }
     count = Int(split) % (entries.size + 1)
-    first = merging.make_plan(files_for(room, entries[..count])) catch keeping.Impossible(_) {
-      continue
-    }
-
+    first = plan_for(files_for(room, entries[..count])) else continue
     olds = entries[..count].map(entry => {
       village = first.today.find_village("V{entry.village}") else panic("it's listed")
       at = first.today.find(village, entry.number) else panic("it's listed")
@@ -249,10 +252,11 @@ test "choosing prefixes never changes more numbers, or loses the plan unless one
     reserved = "0,1,\n5,9,\n400,420,\n423,499,\n{more}"
     files = samples.files(subscribers, reserved: reserved, earlier: "V0,21,421,active")
     if fair != choices {
-      expect merging.make_plan(files, choices) fails holding.CantChoose { .. }
+      expect refusals.reasons_against(() => merging.make_plan(files, choices)) is [reason]
+        and reason.ends_with("can't choose 4: it's V0's held prefix")
     }
 
-    unchosen = merging.make_plan(files) catch keeping.Impossible(_) { continue }
+    unchosen = plan_for(files) else continue
     expect kept_in(merging.make_plan(files, fair)) >= kept_in(unchosen)
   }
 }

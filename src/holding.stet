@@ -3,12 +3,7 @@ import ./choosing { Choice }
 import ./networks { Line, Networks }
 import ./numbers { Number, Reserved }
 import ./published { Entry }
-
-// There's a reason for each line that can't keep its published number.
-pub data CantHold { reasons: List<Text> }
-
-// There's a reason for each village whose held prefix another has chosen.
-pub data CantChoose { reasons: List<Text> }
+import ./refusals { Problem, Refusal, refuse_any }
 
 // What an earlier plan decides: a number for each line, and a prefix for each village, or none.
 pub data Settled { numbers: List<Number?>, prefixes: List<Text?> }
@@ -66,17 +61,18 @@ fn check_choices(today: Networks, held: [Number?], prefixes: [Text?], choices: [
     if held[at] == "{prefix}{line.number}" { new_choices[line.village] = none }
   }
 
-  var reasons = List<Text>()
+  var problems = List<Problem>()
   for at, chooser in today.villages {
     prefix = new_choices[at] else continue
     for other, owner in today.villages {
       if prefixes[other] == prefix {
-        reasons.push("{chooser.name} can't choose {prefix}: it's {owner.name}'s held prefix")
+        message = "{chooser.name} can't choose {prefix}: it's {owner.name}'s held prefix"
+        problems.push(Problem { message })
       }
     }
   }
 
-  if not reasons.is_empty() { fail CantChoose { reasons } }
+  refuse_any(problems)
 }
 
 // Returns the published number of each line, in their order, or none for a line that's new.
@@ -92,16 +88,17 @@ fn held_numbers(today: Networks, earlier: [Entry]) -> List<Number?> {
 // Fails if holding a number would break another rule.
 fn check(today: Networks, reserved: [Reserved], held: [Number?]) {
   clashes = clashes_among_fixed(today, held)
-  var reasons = List<Text>()
+  var problems = List<Problem>()
   for at, line in today.lines {
     number = held[at] else continue
     reason = objection_to(line, number, reserved) else clashes.get(number) else continue
-    reasons.push(
-      "{today.villages[line.village].name}'s {line.number} can't keep {number}: {reason}"
-    )
+    village = today.villages[line.village].name
+    problems.push(Problem { message: "{village}'s {line.number} can't keep {number}: {reason}" })
   }
 
-  if not reasons.is_empty() { fail CantHold { reasons } }
+  if problems.is_empty() { return }
+  problems.push(Problem { message: "to let a line move, mark its row retired in numbers.csv" })
+  fail Refusal { problems }
 }
 
 // Says why the line can't have that number, whatever the other lines have.

@@ -1,11 +1,17 @@
 import ./reading { Files }
 import ./samples { files, phones }
 
-fn refusals(given: Files) -> List<Text> {
+// Returns the reasons for a refusal, without the advice that has to follow them.
+fn objections(given: Files) -> List<Text> {
   input = reading.read(given)
   held = held_numbers(input.networks, input.earlier)
-  check(input.networks, input.reserved, held) catch refusal { return refusal.reasons }
-  []
+  var reasons = refusals.reasons_against(() => check(input.networks, input.reserved, held))
+  if reasons.pop() is some(advice) {
+    expect advice == "to let a line move, mark its row retired in numbers.csv"
+    expect not reasons.is_empty()
+  }
+
+  reasons
 }
 
 test "a line is held by its village and old number, and only by an active row" {
@@ -21,7 +27,7 @@ test "each number that a new range takes is named, unless it's an emergency code
     reserved: "6,6,\n700,799,",
     earlier: "A,21,621,active\nA,22,622,active\nA,7,7,active\nA,23,23,active\nA,66,66,active",
   )
-  expect refusals(given) == [
+  expect objections(given) == [
     "A's 21 can't keep 621: it clashes with a reserved range",
     "A's 22 can't keep 622: it clashes with a reserved range",
     "A's 7 can't keep 7: it clashes with a reserved range",
@@ -34,7 +40,7 @@ test "so is each that a new emergency code equals, begins or begins with" {
     services: "B,42,Help,yes,20\nB,55,Help,yes,20\nB,30,Help,yes,20",
     earlier: "A,21,421,active\nA,22,422,active\nA,5,5,active\nA,30,30,active",
   )
-  expect refusals(given) == [
+  expect objections(given) == [
     "A's 21 can't keep 421: it begins with 42, which can't move",
     "A's 22 can't keep 422: it begins with 42, which can't move",
     "A's 5 can't keep 5: it begins 55, which can't move",
@@ -48,7 +54,7 @@ test "a code can't become an emergency code once it has moved, or stop being one
     services: "A,66,Help,yes,21\nA,1125,Taxi,no,21\nA,77,Help,yes,21",
     earlier: "A,66,466,active\nA,1125,1125,active\nA,77,77,active",
   )
-  expect refusals(given) == [
+  expect objections(given) == [
     "A's 66 can't keep 466: an emergency code never changes",
     "A's 1125 can't keep 1125: it clashes with 911 or 112",
   ]
@@ -60,7 +66,7 @@ test "whoever holds the number that such a code has to go back to is named too" 
     services: "B,66,Help,yes,21",
     earlier: "A,66,66,active\nB,66,366,active",
   )
-  expect refusals(given) == [
+  expect objections(given) == [
     "A's 66 can't keep 66: it would be shared by lines that aren't the same",
     "B's 66 can't keep 366: an emergency code never changes",
   ]
@@ -69,10 +75,10 @@ test "whoever holds the number that such a code has to go back to is named too" 
 test "a shared code is held only while it's the same for all" {
   earlier = "A,*1,*2,active\nB,*1,*2,active"
   alike = "A,*1,X,no,feature:y\nB,*1,X,no,feature:y\nC,*1,X,no,feature:z"
-  expect refusals(files(phones("A:21 B:21 C:21"), services: alike, earlier: earlier)) == []
+  expect objections(files(phones("A:21 B:21 C:21"), services: alike, earlier: earlier)) == []
 
   services = "A,*1,X,no,feature:x\nB,*1,X,{each("no,feature:y", "no,21")}"
-  expect refusals(files(phones("A:21 B:21"), services: services, earlier: earlier)) == [
+  expect objections(files(phones("A:21 B:21"), services: services, earlier: earlier)) == [
     "A's *1 can't keep *2: it would be shared by lines that aren't the same",
     "B's *1 can't keep *2: it would be shared by lines that aren't the same",
   ]
@@ -85,7 +91,7 @@ test "rows that were edited by hand are held to the same rules" {
     earlier: "A,21,5,active\nA,22,5,active\nA,23,6,active\nA,24,61,active\n"
       + "A,*11#,*21#,active\nA,*43#,*43#,active",
   )
-  expect refusals(given) == [
+  expect objections(given) == [
     "A's 21 can't keep 5: it would be shared by lines that aren't the same",
     "A's 22 can't keep 5: it would be shared by lines that aren't the same",
     "A's 23 can't keep 6: it begins 61, which can't move",
@@ -124,16 +130,8 @@ fn refused_choices(choices: Str) -> List<Text> {
         + "C,23,423,retired\nC,25,425,active",
     )
   )
-  _ = settle(
-    input.networks,
-    input.reserved,
-    input.earlier,
-    samples.choices(choices),
-  ) catch CantChoose(refusal) {
-    return refusal.reasons
-  }
-
-  []
+  chosen = samples.choices(choices)
+  refusals.reasons_against(() => settle(input.networks, input.reserved, input.earlier, chosen))
 }
 
 test "another's held prefix is refused, despite a retired number or a new shared code behind it" {

@@ -5,6 +5,7 @@ import ./holding { Settled }
 import ./networks { Kind, Networks }
 import ./numbers { Number, Reserved }
 import ./published { Entry }
+import ./refusals { Refusal }
 import ./space { Space }
 
 // The lines that will have one number between them. That's a single line, unless it's a code that
@@ -24,22 +25,6 @@ pub data Holder {
 // come first.
 pub data Decision { settled: List<Number?>, movers: List<Holder>, space: Space }
 
-pub type Impossible =
-  | emergency_codes_clash(shorter: Text, longer: Text)
-  | no_room
-  | no_room_beside_held
-
-Impossible is Shown {
-  fn text(self) -> Text {
-    match self {
-      :emergency_codes_clash(shorter, longer) =>
-        "emergency code {shorter} begins emergency code {longer}, and neither may change"
-      :no_room => "the reserved ranges and emergency codes leave no room for replacement numbers"
-      :no_room_beside_held => "the held numbers, reserved ranges and emergency codes leave no room for replacement numbers"
-    }
-  }
-}
-
 // A contender's margin is how many more lines it keeps than the best choice among the numbers that
 // it begins, or 0. There's one for each contender, in their order.
 data Fit { keepers: List<Holder>, margins: List<Int> }
@@ -56,8 +41,9 @@ pub fn decide(
   emergencies = holders.filter(holder => holder.kind == :emergency)
   emergency_codes = emergencies.map(holder => "{holder.number}").sorted()
   for at in 1..emergency_codes.size {
-    if emergency_codes[at].starts_with(emergency_codes[at - 1]) {
-      fail Impossible.emergency_codes_clash(emergency_codes[at - 1], emergency_codes[at])
+    (code, next) = (emergency_codes[at - 1], emergency_codes[at])
+    if next.starts_with(code) {
+      fail Refusal("emergency code {code} begins emergency code {next}, and neither may change")
     }
   }
 
@@ -90,12 +76,16 @@ pub fn decide(
 
     // The kept numbers fill the whole plan, so one has to go, and the replacements will begin with
     // it.
-    released = cheapest_to_release(contenders, fit.margins) else {
-      fail if held.is_empty() { Impossible.no_room } else { Impossible.no_room_beside_held }
-    }
+    released = cheapest_to_release(contenders, fit.margins)
+      else fail no_room(has_held_numbers: not held.is_empty())
 
     contenders.retain(holder => not released.starts_with(holder.number))
   }
+}
+
+fn no_room(has_held_numbers: Bool) -> Refusal {
+  held = if has_held_numbers { "held numbers, " } else { "" }
+  Refusal("the {held}reserved ranges and emergency codes leave no room for replacement numbers")
 }
 
 fn has_room(left: Space, movers: [Holder]) -> Bool {

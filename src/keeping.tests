@@ -13,6 +13,8 @@ fn movers(given: Files) -> Text {
     .join(" ")
 }
 
+fn reasons(given: Files) -> List<Text> { refusals.reasons_against(() => movers(given)) }
+
 test "the earlier row keeps a number, whichever village it's in" {
   expect movers(files(phones("A:21 B:21 B:22 A:22 A:23"))) == "B:21 A:22"
 }
@@ -47,9 +49,8 @@ test "everything gives way to an emergency code, and all but those to a reserved
 }
 
 test "emergency codes that clash are refused" {
-  expect movers(
-    files(phones("A:21 B:22"), services: "A,911,Help,yes,21\nB,91,Help,yes,22")
-  ) fails Impossible.emergency_codes_clash("91", "911")
+  expect reasons(files(phones("A:21 B:22"), services: "A,911,Help,yes,21\nB,91,Help,yes,22"))
+    == ["emergency code 91 begins emergency code 911, and neither may change"]
 }
 
 test "one more number changes if there'd be no room otherwise" {
@@ -57,7 +58,8 @@ test "one more number changes if there'd be no room otherwise" {
   expect movers(files(phones("A:2 A:3"), reserved: reserved)) == ""
   expect movers(files(phones("A:2 A:3 B:2"), reserved: reserved)) == "A:3 B:2"
   expect movers(files(phones("A:2 A:3 B:21"), reserved: reserved)) == "A:2"
-  expect movers(files(phones("A:2"), reserved: "0,9,")) fails Impossible.no_room
+  expect reasons(files(phones("A:2"), reserved: "0,9,"))
+    == ["the reserved ranges and emergency codes leave no room for replacement numbers"]
 }
 
 test "a new line gives way to a held number, whatever its kind or its row" {
@@ -74,7 +76,7 @@ test "a held number never moves to make room" {
   expect movers(files(phones("A:2 A:3 B:3"), reserved: reserved, earlier: "A,3,3,active"))
     == "A:2 B:3"
   earlier = "A,2,2,active\nA,3,3,active"
-  expect movers(
-    files(phones("A:2 A:3 B:3"), reserved: reserved, earlier: earlier)
-  ) fails Impossible.no_room_beside_held
+  expect reasons(files(phones("A:2 A:3 B:3"), reserved: reserved, earlier: earlier)) == [
+    "the held numbers, reserved ranges and emergency codes leave no room for replacement numbers",
+  ]
 }

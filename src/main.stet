@@ -9,11 +9,10 @@ import printf
 import system
 import ./choosing { Choice }
 import ./exchange
-import ./holding
-import ./keeping
 import ./merging { Document }
 import ./published
 import ./reading
+import ./refusals { Refusal }
 import ./summary
 import ./wording { Language }
 
@@ -45,6 +44,15 @@ const cannot_write: u8 = 3
 
 // A message may quote the input, so it's kept to one harmless line.
 fn print_error(message: Str) { io.print_error(printf.replace_control_chars(message)) }
+
+// Returns the exit code.
+fn report(refusal: Refusal) -> u8 {
+  for problem in refusal.problems {
+    print_error(if problem.source is none { "oneplan: {problem}" } else { "{problem}" })
+  }
+
+  refused
+}
 
 // A claim can't see what `add` is given, so that part is left to the tests.
 fn add_document(edit tree: file_trees.TreeWriter, document: Document) {
@@ -119,30 +127,7 @@ fn main() -> u8 {
   run(options, choices) catch failure {
     match failure {
       io.Error(e) => return io.report(cannot_read, "oneplan: {e}")
-      reading.InvalidInput(invalid) => {
-        for problem in invalid.problems { print_error("{problem}") }
-        return refused
-      }
-      choosing.UnknownVillages(unknown) => {
-        for name in unknown.names {
-          print_error("oneplan: {name} chose a prefix, but isn't in subscribers.csv")
-        }
-
-        return refused
-      }
-      holding.CantHold(refusal) => {
-        for reason in refusal.reasons { print_error("oneplan: {reason}") }
-        print_error("oneplan: to let a line move, mark its row retired in numbers.csv")
-        return refused
-      }
-      holding.CantChoose(refusal) => {
-        for reason in refusal.reasons { print_error("oneplan: {reason}") }
-        return refused
-      }
-      keeping.Impossible(reason) => {
-        print_error("oneplan: {reason}")
-        return refused
-      }
+      Refusal(refusal) => return report(refusal)
       error.Error(e) =>
         return io.report(cannot_write, "oneplan: can't write the plan: {e.detail()}")
     }

@@ -1,8 +1,7 @@
 // These tests hold the written files against the spec's words, on small and crowded networks. They
 // use none of the program's own rules.
 import csv
-import ./holding
-import ./keeping
+import ./refusals { Refusal, reasons_against }
 import ./samples
 import ./summary
 
@@ -458,10 +457,7 @@ fn expect_prefixes_guarded(edit world: World, record: [Published]) {
     })
   })
 
-  expect make_plan(world.files, world.choices) fails holding.CantChoose {
-    reasons: reasons.sorted(),
-  }
-
+  expect reasons_against(() => make_plan(world.files, world.choices)) == reasons.sorted()
   world.choices = fair
 }
 
@@ -525,12 +521,9 @@ fn expect_history_held(
 
     stuck = world.lines().filter(line => not world.can_hold(record, line))
     if not stuck.is_empty() {
-      var named = List<Text>()
-      _ = make_plan(world.files, world.choices) catch holding.CantHold(refusal) {
-        named = refusal.reasons.map(reason => "{reason.cut(':').0}")
-      }
-
-      expect named.sorted()
+      var reasons = reasons_against(() => make_plan(world.files, world.choices))
+      expect reasons.pop() == "to let a line move, mark its row retired in numbers.csv"
+      expect reasons.map(reason => "{reason.cut(':').0}").sorted()
         == stuck
           .map(line => {
             "{line.village}'s {line.number} can't keep {held_number(record, line) else ""}"
@@ -546,7 +539,8 @@ fn expect_history_held(
     }
 
     expect_prefixes_guarded(edit world, record)
-    output = merge(world) catch keeping.Impossible(_) {
+    output = merge(world) catch Refusal(refusal) {
+      expect refusals.says_no_plan_exists(refusal)
       fixed = world.lines().filter_map(line => fixed_number(record, line))
       expect not has_free_digits("", world.forbidden() + fixed)
       continue
@@ -610,9 +604,10 @@ test "held numbers may leave no room" {
 
 test "a vote that couldn't be set aside is refused once it's another village's held prefix" {
   given = samples.files(samples.phones("A:2 B:2"), reserved: "0,1,\n4,9,")
-  first = documents(make_plan(given, samples.choices("A=3")), :en)
+  vote = samples.choices("A=3")
+  first = documents(make_plan(given, vote), :en)
   again = Files { ..given, earlier: first[2].text }
-  expect make_plan(again, samples.choices("A=3")) fails holding.CantChoose { .. }
+  expect reasons_against(() => make_plan(again, vote)) == ["A can't choose 3: it's B's held prefix"]
   expect documents(make_plan(again), :en) == first
 }
 

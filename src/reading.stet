@@ -3,7 +3,8 @@ import ./exchange
 import ./networks { Feature, Kind, Line, Networks, Route, Target, When }
 import ./numbers { Number, Reserved }
 import ./published { Entry, Status }
-import ./sheets { BadRow, Columns, Problem, Row }
+import ./refusals { Problem, Source, refuse_any }
+import ./sheets { BadRow, Columns, Row }
 
 // The text of each input file. `earlier` is the numbers.csv of a plan that's to be held, and
 // `imported` is its exchange.csv.
@@ -19,15 +20,10 @@ pub data Files {
 
 pub data Input { networks: Networks, reserved: List<Reserved>, earlier: List<Entry> }
 
-pub data InvalidInput { problems: List<Problem> }
-
-// Where a line was defined.
-data Source { file: Text, line: Size }
-
 type Reader {
   networks: Networks = Networks(),
   reserved: List<Reserved> = [],
-  // There's one for each of the networks' lines.
+  // Where each of the networks' lines was defined.
   sources: List<Source> = [],
   sim_lines: Map<Text, Size> = Map(),
   earlier: List<Entry> = [],
@@ -83,10 +79,6 @@ pub fn read(files: Files) -> Input {
 fn Sheet.read(self, text: Str, accept: fn(Row) fails BadRow) -> List<Problem> {
   columns = Columns { needed: @needed.words().list(), optional: @optional.words().list() }
   sheets.read_rows(@file, text, columns, accept)
-}
-
-fn refuse_any(take problems: List<Problem>) {
-  if not problems.is_empty() { fail InvalidInput { problems } }
 }
 
 fn Reader.add_subscriber(edit self, row: Row) {
@@ -224,9 +216,7 @@ fn Reader.add_line(edit self, line: Line, take source: Source) {
   if not @networks.add_line(line) {
     at = @networks.find(line.village, line.number) else panic("only a repeat is refused")
     village = @networks.villages[line.village].name
-    fail BadRow {
-      message: "{village} already has {line.number}, at {@sources[at].file}:{@sources[at].line}",
-    }
+    fail BadRow { message: "{village} already has {line.number}, at {@sources[at]}" }
   }
 
   @sources.push(source)
@@ -250,10 +240,9 @@ fn Reader.check_target(self, village: Size, target: Target) {
 fn Reader.broken_lines(self) -> List<Problem> {
   var problems = List<Problem>()
   for at, line in @networks.lines {
-    source = @sources[at]
     for route in line.routes {
       @check_target(line.village, route.to) catch bad {
-        problems.push(Problem { file: source.file, line: source.line, message: bad.message })
+        problems.push(Problem { source: @sources[at], message: bad.message })
       }
     }
   }

@@ -1,9 +1,6 @@
 import ./samples
 
-fn problems_in(files: Files) -> List<Text> {
-  _ = read(files) catch invalid { return invalid.problems.map(problem => "{problem}") }
-  []
-}
+fn problems_in(files: Files) -> List<Text> { refusals.reasons_against(() => read(files)) }
 
 test "subscribers are read as a spreadsheet saves them" {
   subscribers =
@@ -207,7 +204,7 @@ test "extra columns change nothing, unless one repeats a column that's read" (
   wider.imported = if sheet == :imported { lines.join("\n") } else { imported }
 
   if is_repeat {
-    expect read(wider) fails InvalidInput { .. }
+    expect read(wider) fails refusals.Refusal { .. }
   } else {
     expect read(wider) == read(plain)
   }

@@ -2,12 +2,7 @@
 import csv
 import unicode
 import ./numbers { Number }
-
-pub data Problem { file: Text, line: Size, message: Text }
-
-Problem is Shown {
-  fn text(self) -> Text { "{@file}:{@line}: {@message}" }
-}
+import ./refusals { Problem, Source }
 
 // The failure for a row that can't be accepted.
 pub data BadRow { message: Text }
@@ -54,16 +49,22 @@ pub fn read_rows(
     }
 
     if not mistakes.is_empty() {
-      return mistakes.map(message => Problem { file, line: reader.line, message })
+      return mistakes.map(message => Problem {
+        source: Source { file, line: reader.line },
+        message,
+      })
     }
 
     while next_filled(edit reader) {
       accept(current_row(reader, names)) catch bad {
-        problems.push(Problem { file, line: reader.line, message: bad.message })
+        problems.push(Problem { source: Source { file, line: reader.line }, message: bad.message })
       }
     }
   } catch csv.ParseError(invalid) {
-    problems.push(Problem { file, line: invalid.line, message: "{invalid.kind.message()}" })
+    problems.push(Problem {
+      source: Source { file, line: invalid.line },
+      message: "{invalid.kind.message()}",
+    })
   }
 
   problems

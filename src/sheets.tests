@@ -8,7 +8,10 @@ fn read_lines(text: Str) -> Outcome {
     rows.push(row.line)
   })
 
-  Outcome { rows, problems: problems.map(problem => problem.line) }
+  Outcome {
+    rows,
+    problems: problems.map(problem => problem.source?.line else panic("it has a line")),
+  }
 }
 
 table Separator | text: Str {
