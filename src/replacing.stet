@@ -3,7 +3,7 @@
 // The best replacement is the old number behind a prefix that the whole village shares, since
 // there's then just one thing to learn. The next best differs from the old number in one digit.
 import ./choosing { Choice }
-import ./keeping { Holder }
+import ./moving { Holder }
 import ./networks { Networks }
 import ./numbers { Number, Reserved }
 import ./published { Entry }
@@ -19,8 +19,8 @@ pub fn propose(
   earlier: [Entry],
   choices: [Choice],
 ) -> List<Number> {
-  keeping.Decision { settled, movers, space: left } =
-    keeping.decide(today, reserved, earlier, choices)
+  moving.Decision { settled, movers, space: left } =
+    moving.decide(today, reserved, earlier, choices)
   var free = copy left
   var proposal = List.filled_by(settled.size, at => settled[at] else today.lines[at].number)
 

@@ -1,7 +1,7 @@
-// Decides who keeps their number, so that as few lines as possible have to change.
+// Decides which lines have to move to a new number, so that as few as possible do.
 import sorted { SortedSet }
 import ./choosing { Choice }
-import ./holding { Settled }
+import ./earlier_plan { Settled }
 import ./networks { Kind, Networks }
 import ./numbers { Number, Reserved }
 import ./published { Entry }
@@ -35,7 +35,7 @@ pub fn decide(
   earlier: [Entry],
   choices: [Choice],
 ) -> Decision {
-  settled = holding.settle(today, reserved, earlier, choices)
+  settled = earlier_plan.settle(today, reserved, earlier, choices)
   held = SortedSet.of(settled.numbers.filter_map(number => "{try number}"))
   holders = holders_of(today, settled)
   emergencies = holders.filter(holder => holder.kind == :emergency)
