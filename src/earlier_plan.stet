@@ -1,9 +1,88 @@
-// Finds the lines that an earlier plan has numbered, and whether they can all keep those numbers.
+// The earlier plan that --keep names: reads its files, and finds what it holds.
 import ./choosing { Choice }
+import ./exchange
 import ./networks { Line, Networks }
 import ./numbers { Number, Reserved }
-import ./published { Entry }
+import ./published { Entry, Status }
 import ./refusals { Problem, Refusal, refuse_any }
+import ./sheets { BadRow, Columns, Row }
+
+// The text of the plan's numbers.csv, and of its exchange.csv if it has one.
+pub data EarlierFiles { numbers_csv: Text, exchange_csv: Text? = none }
+
+// The functions are given the name of a file in the plan's folder.
+pub fn EarlierFiles.load<E>(
+  text_of: fn(Str) -> Text fails E,
+  exists: fn(Str) -> Bool fails E,
+) -> EarlierFiles {
+  EarlierFiles {
+    numbers_csv: text_of(published.file),
+    exchange_csv: if exists(exchange.file) { text_of(exchange.file) } else { none },
+  }
+}
+
+// Having no earlier plan is like having one with no rows.
+pub fn read(files: EarlierFiles?, today: Networks) -> List<Entry> {
+  given = files else return []
+  entries = read_entries(given.numbers_csv, today)
+  if given.exchange_csv is some(text) { check_none_lost(text, entries) }
+  entries
+}
+
+fn read_entries(numbers_csv: Str, today: Networks) -> List<Entry> {
+  var entries = List<Entry>(), missing_villages = Set<Text>()
+
+  // Where each active row is, by its village's key and its old number.
+  var active_rows = Map<(Text, Text), Size>()
+  columns = Columns { needed: ["village", "old_number", "number", "status"] }
+  refuse_any(sheets.read_rows(published.file, numbers_csv, columns, row => {
+    entry = parse_entry(row, today)
+    if entry.status == :active {
+      name = entry.village_name
+      key = networks.village_key(name)
+      if active_rows.get((key, entry.old_number)) is some(line) {
+        fail BadRow {
+          message: "{name}'s {entry.old_number} already has an active row, on line {line}",
+        }
+      }
+
+      active_rows[(key, entry.old_number)] = row.line
+
+      // A misspelled or forgotten village would have all its numbers retired. It's reported once.
+      if entry.village is none and missing_villages.add(key) {
+        fail BadRow { message: "{name} has active rows, but isn't in subscribers.csv" }
+      }
+    }
+
+    entries.push(entry)
+  }))
+
+  entries
+}
+
+fn parse_entry(row: Row, today: Networks) -> Entry {
+  village_name = row.village_name()
+  Entry {
+    village_name,
+    village: today.find_village(village_name),
+    old_number: row.number("old_number"),
+    number: row.number("number"),
+    status: Status.from_name(row.cell("status").lower_ascii())
+      else fail BadRow { message: "the status has to be active or retired" },
+  }
+}
+
+// A number that numbers.csv has lost would be neither held nor kept from somebody else.
+fn check_none_lost(exchange_csv: Str, entries: [Entry]) {
+  var known = Set.of(entries.map(entry => "{entry.number}"))
+  refuse_any(sheets.read_rows(exchange.file, exchange_csv, Columns { needed: ["number"] }, row => {
+    // A number has a row for each of its routes, but it's reported once.
+    number = row.number("number")
+    if known.add(number) {
+      fail BadRow { message: "{number} was published, but has no row in numbers.csv" }
+    }
+  }))
+}
 
 // What an earlier plan decides: a number for each line, and a prefix for each village, or none.
 pub data Settled { numbers: List<Number?>, prefixes: List<Text?> }

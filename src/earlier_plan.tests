@@ -1,5 +1,69 @@
-import ./reading { Files }
-import ./samples { files, phones }
+import ./reading { Files, problems_in }
+import ./samples { files, phones, with_earlier }
+
+test "numbers.csv is read like any input file" {
+  earlier = "\u{feff}Status;Number;Old_Number;Village;Notes\r\nActive; 421 ;21;TABAA;x\r\n;;;;\r\n"
+    + "retired;0321;021;Gone;\r\n"
+  found = reading.read(with_earlier(files(phones("A:21 Tabaá:21")), earlier)).earlier
+  expect found == [
+    Entry { village_name: "TABAA", village: 1, old_number: "21", number: "421", status: :active },
+    Entry {
+      village_name: "Gone",
+      village: none,
+      old_number: "021",
+      number: "0321",
+      status: :retired,
+    },
+  ]
+}
+
+test "every bad row of numbers.csv is reported, and a missing village once" {
+  rows = """
+    A,21,21,active
+    A,21,321,retired
+    a,21,421,active
+    A,99,99,active
+    A,99,99,active
+    A,2x,22,active
+    A,22,,retired
+    A,22,22,
+    A,22,22,former
+    ?,22,22,retired
+    A,22,22
+    Tabaá,21,521,active
+    TABAA,22,522,active
+    """
+  expect problems_in(files(phones("A:21"), earlier: rows)) == [
+    "numbers.csv:4: a's 21 already has an active row, on line 2",
+    "numbers.csv:6: A's 99 already has an active row, on line 5",
+    "numbers.csv:7: \"2x\" can't be dialed: use 0-9, * and #",
+    "numbers.csv:8: the number column is empty",
+    "numbers.csv:9: the status has to be active or retired",
+    "numbers.csv:10: the status has to be active or retired",
+    "numbers.csv:11: a village's name needs a letter or a digit",
+    "numbers.csv:12: a row has a different number of cells than the header",
+    "numbers.csv:13: Tabaá has active rows, but isn't in subscribers.csv",
+  ]
+}
+
+test "an empty numbers.csv isn't taken for a plan with no numbers" {
+  expect problems_in(with_earlier(files(phones("A:21")), "")).size == 4
+}
+
+test "each number of the import needs a row in numbers.csv, and being an old number isn't enough" {
+  given = files(phones("A:21"))
+  earlier = "village,old_number,number,status\nA,21,421,active\nB,22,522,retired"
+  imported = "To;Number\nx;421\nx;522\nx;22\ny;22\nx;0421\nx;2x\n421\n\"x\ny\";421"
+  expect problems_in(with_earlier(given, earlier, imported)) == [
+    "exchange.csv:4: 22 was published, but has no row in numbers.csv",
+    "exchange.csv:6: 0421 was published, but has no row in numbers.csv",
+    "exchange.csv:7: \"2x\" can't be dialed: use 0-9, * and #",
+    "exchange.csv:8: a row has a different number of cells than the header",
+    "exchange.csv:9: a cell has a line break: remove it, or the stray quote before it",
+  ]
+  expect problems_in(with_earlier(given, earlier, ""))
+    == ["exchange.csv:1: there's no column named number"]
+}
 
 // Returns the reasons for a refusal, without the advice that has to follow them.
 fn objections(given: Files) -> List<Text> {

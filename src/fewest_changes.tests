@@ -86,14 +86,14 @@ fn files_for(room: Room, entries: [Entry]) -> Files {
 
   for at, entry in lines {
     // This lists the village, even if it has no phone.
-    files.subscribers.add("V{entry.village},{entry.number},,,former\n")
+    files.lists.subscribers.add("V{entry.village},{entry.number},,,former\n")
     start = "V{entry.village},{entry.number},Name"
     match entry.use {
-      :phone => files.subscribers.add("{start},{at},\n")
-      :group => files.groups.add("{start},outside:1\n")
-      :local_code => files.services.add("{start},no,{entry.number}\n")
-      :balance | :voicemail => files.services.add("{start},no,feature:{entry.use.name}\n")
-      :emergency => files.services.add("{start},yes,outside:{at}\n")
+      :phone => files.lists.subscribers.add("{start},{at},\n")
+      :group => files.lists.groups.add("{start},outside:1\n")
+      :local_code => files.lists.services.add("{start},no,{entry.number}\n")
+      :balance | :voicemail => files.lists.services.add("{start},no,feature:{entry.use.name}\n")
+      :emergency => files.lists.services.add("{start},yes,outside:{at}\n")
     }
   }
 
@@ -190,7 +190,7 @@ test "nor would one that holds the same numbers" (
       }
     }
 
-    files = Files { ..files_for(room, entries), earlier: published.record(first) }
+    files = samples.with_earlier(files_for(room, entries), published.record(first))
     most = most_kept(room, open, held, false)
 
     // It's refused if there's no room, or if a new emergency code clashes with a held number.

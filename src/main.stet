@@ -8,10 +8,9 @@ import io
 import printf
 import system
 import ./choosing { Choice }
-import ./exchange
+import ./earlier_plan { EarlierFiles }
 import ./merging { Document }
-import ./published
-import ./reading
+import ./reading { Files, Lists }
 import ./refusals { Refusal }
 import ./summary
 import ./wording { Language }
@@ -52,6 +51,16 @@ fn report(refusal: Refusal) -> u8 {
   }
 
   refused
+}
+
+fn load(options: Options) -> Files {
+  lists = Lists.load(name => io.read_text("{options.input.path()}/{name}"))
+  kept = options.keep else return Files { lists, earlier: none }
+  earlier = EarlierFiles.load(
+    name => io.read_text("{kept.path()}/{name}"),
+    name => io.exists("{kept.path()}/{name}"),
+  )
+  Files { lists, earlier }
 }
 
 // A claim can't see what `add` is given, so that part is left to the tests.
@@ -97,15 +106,7 @@ fn run(options: Options, choices: [Choice]) {
     last merging.make_plan returned made and identical(made, shown)
   }
 
-  folder = options.input.path()
-  var files = reading.Files.load(name => io.read_text("{folder}/{name}"))
-  if options.keep is some(kept) {
-    files.earlier = io.read_text("{kept.path()}/{published.file}")
-    imported: Path = "{kept.path()}/{exchange.file}"
-    if io.exists(imported) { files.imported = io.read_text(imported) }
-  }
-
-  merged = merging.make_plan(files, choices)
+  merged = merging.make_plan(load(options), choices)
   save(options.output.path(), merging.documents(merged, options.language))
   for warning in summary.warnings(merged, choices) { print_error("oneplan: warning: {warning}") }
   counts = if options.keep is none { summary.counts(merged) } else { summary.rerun_counts(merged) }

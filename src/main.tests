@@ -15,12 +15,12 @@ fn with_tool(scene: fn()) {
 }
 
 fn write_input(given: reading.Files) {
-  write_file("in/subscribers.csv", given.subscribers)
-  write_file("in/groups.csv", given.groups)
-  write_file("in/services.csv", given.services)
-  write_file("in/forwards.csv", given.forwards)
-  write_file("in/reserved.csv", given.reserved)
-  if given.earlier is some(text) { write_file("before/numbers.csv", text) }
+  write_file("in/subscribers.csv", given.lists.subscribers)
+  write_file("in/groups.csv", given.lists.groups)
+  write_file("in/services.csv", given.lists.services)
+  write_file("in/forwards.csv", given.lists.forwards)
+  write_file("in/reserved.csv", given.lists.reserved)
+  if given.earlier is some(earlier) { write_file("before/numbers.csv", earlier.numbers_csv) }
 }
 
 fn with_input(given: reading.Files, scene: fn()) {
@@ -322,9 +322,9 @@ test "a plan is held as subscribers come and go, and a village joins" with scena
       ]
 
     // Tabaá now has the most changes, but doesn't get Yaviche's prefix.
-    var list = "{first_phones} Tabaá:2102 Tabaá:2150 Tabaá:2203", lists = first_lists()
-    lists.subscribers = files(phones(list)).subscribers
-    write_input(lists)
+    var list = "{first_phones} Tabaá:2102 Tabaá:2150 Tabaá:2203", given = first_lists()
+    given.lists.subscribers = files(phones(list)).lists.subscribers
+    write_input(given)
     expect run_command("in plan2 --keep plan1") == CommandResult {
       stdout: """
         Village  Held  Kept  Changed  Retired
@@ -340,12 +340,12 @@ test "a plan is held as subscribers come and go, and a village joins" with scena
 
     // Lachixila joins with Oswaldo's new number, and Inés leaves.
     list = "Lachixila:32101 Lachixila:210 Lachixila:2300 " + list.replace("Yaviche:2102", "")
-    lists.subscribers = files(phones(list)).subscribers
-    lists.groups.add("Lachixila,2203,Clínica,32101 2300")
-    lists.services.add(
+    given.lists.subscribers = files(phones(list)).lists.subscribers
+    given.lists.groups.add("Lachixila,2203,Clínica,32101 2300")
+    given.lists.services.add(
       "Lachixila,911,Emergencias,yes,2203\nLachixila,*100,Saldo,no,feature:balance"
     )
-    write_input(lists)
+    write_input(given)
     expect run_command("in plan3 --keep plan2") == CommandResult {
       stdout: """
         Village    Held  Kept  Changed  Retired
@@ -373,8 +373,8 @@ test "a plan is held as subscribers come and go, and a village joins" with scena
     )
 
     // Somebody else gets her old number, but not the one that was published.
-    lists.subscribers = files(phones("{list} Yaviche:2102")).subscribers
-    write_input(lists)
+    given.lists.subscribers = files(phones("{list} Yaviche:2102")).lists.subscribers
+    write_input(given)
     expect run_command("in plan4 --keep plan3") == CommandResult {
       stdout: """
         Village    Held  Kept  Changed  Retired
@@ -389,8 +389,8 @@ test "a plan is held as subscribers come and go, and a village joins" with scena
     expect added("plan3", "plan4") == ["Yaviche,2102,62102,active"]
     expect recorded("plan4").has("Yaviche,2102,32102,retired")
 
-    lists.reserved.add("6,6,Radio")
-    write_input(lists)
+    given.lists.reserved.add("6,6,Radio")
+    write_input(given)
     expect run_command("in plan5 --keep plan4") == CommandResult {
       exit_code: 1,
       stderr: """
@@ -413,10 +413,12 @@ test "a plan isn't held if a shared code now differs, or a village has gone" wit
   with_input(first_lists(), () => {
     expect run_command("in plan1").exit_code == 0
 
-    var lists = first_lists()
-    lists.services =
-      lists.services.replace("Yaviche,*100,Saldo,no,feature:balance", "Yaviche,*100,Saldo,no,2150")
-    write_input(lists)
+    var given = first_lists()
+    given.lists.services = given.lists.services.replace(
+      "Yaviche,*100,Saldo,no,feature:balance",
+      "Yaviche,*100,Saldo,no,2150",
+    )
+    write_input(given)
     expect run_command("in out --keep plan1") == CommandResult {
       exit_code: 1,
       stderr: """
@@ -696,7 +698,7 @@ const rivals = "Talea:2101 Yaviche:2101 Tabaá:2101"
 
 test "ditto marks don't swallow a subscriber, though the first row is short or has two lines"
     with scenarios {
-  short = files(phones(rivals) + "Tabaá,2302,\",306\nTabaá,4200,\",307,\n").subscribers
+  short = files(phones(rivals) + "Tabaá,2302,\",306\nTabaá,4200,\",307,\n").lists.subscribers
   two_lines = """
     village,number,address,name,sim
     Talea,2102,"Calle 1
@@ -704,7 +706,7 @@ test "ditto marks don't swallow a subscriber, though the first row is short or h
     Talea,2103,Centro,",103
     """
   (subscribers, line) = each((short, 5), (two_lines, 2))
-  with_input(reading.Files { ..files(""), subscribers }, () => {
+  with_input(samples.only_subscribers(subscribers), () => {
     expect_refusal(
       "",
       "subscribers.csv:{line}: a cell has a line break: remove it, or the stray quote before it",

@@ -74,10 +74,10 @@ fn World.add(edit self, village: Village, number: Str, kind: Str, targets: List<
   name = "Name{@rows.size}"
   start = "{village.name},{number},{name}"
   match kind {
-    "phone" => @files.subscribers.add("{start},{targets[0].trim_prefix("sim:")},\n")
-    "group" => @files.groups.add("{start},{targets.join(" ")}\n")
-    "service" => @files.services.add("{start},no,{targets[0]}\n")
-    else => @files.services.add("{start},yes,{targets[0]}\n")
+    "phone" => @files.lists.subscribers.add("{start},{targets[0].trim_prefix("sim:")},\n")
+    "group" => @files.lists.groups.add("{start},{targets.join(" ")}\n")
+    "service" => @files.lists.services.add("{start},no,{targets[0]}\n")
+    else => @files.lists.services.add("{start},yes,{targets[0]}\n")
   }
 
   for to in targets {
@@ -89,12 +89,14 @@ fn World.add_forward(edit self, village: Village, from: Str, when: Str, to: Str)
   routes = @rows.filter(row => row.village == village.name and row.number == from)
   kind = routes[0].kind
   if kind is not "phone" | "group" or routes.any(row => row.when == when) { return }
-  @files.forwards.add("{village.name},{from},{when},{to}\n")
+  @files.lists.forwards.add("{village.name},{from},{when},{to}\n")
   @rows.push(Row { ..routes[0], when, to })
 }
 
 fn World.reserve(edit self, range: Range) {
-  @files.reserved.add("{range.symbol}{range.first},{range.symbol}{range.last},{range.purpose()}\n")
+  @files.lists.reserved.add(
+    "{range.symbol}{range.first},{range.symbol}{range.last},{range.purpose()}\n"
+  )
   @reserved.push(range)
 }
 
@@ -105,7 +107,7 @@ fn build(steps: [Step]) -> World {
     match step {
       :phone(v, n) => world.add(v, pool[n], "phone", ["sim:{world.rows.size}"])
       :former(v, n) => {
-        world.files.subscribers.add("{v.name},{pool[n]},,,former\n")
+        world.files.lists.subscribers.add("{v.name},{pool[n]},,,former\n")
         world.former.push((v, pool[n]))
       }
       :group(v, n, x, y) => world.add(v, pool[n], "group", [world.choose(v, x), world.choose(v, y)])
@@ -321,7 +323,7 @@ fn held_number(record: [Published], line: Row) -> Text? {
 
 fn World.hold(edit self, record: [Published]) {
   rows = record.map(row => "{row.village},{row.was},{row.now},{row.status}\n")
-  @files.earlier = "village,old_number,number,status\n{rows.join("")}"
+  @files = samples.with_earlier(@files, "village,old_number,number,status\n{rows.join("")}")
 }
 
 fn Output.record(self) -> List<Published> {
@@ -606,7 +608,7 @@ test "a vote that couldn't be set aside is refused once it's another village's h
   given = samples.files(samples.phones("A:2 B:2"), reserved: "0,1,\n4,9,")
   vote = samples.choices("A=3")
   first = documents(make_plan(given, vote), :en)
-  again = Files { ..given, earlier: first[2].text }
+  again = samples.with_earlier(given, first[2].text)
   expect reasons_against(() => make_plan(again, vote)) == ["A can't choose 3: it's B's held prefix"]
   expect documents(make_plan(again), :en) == first
 }
@@ -619,7 +621,7 @@ test "damaged input is refused or merged, and never crashes" (
   position: u16,
   new_byte: Ascii?,
 ) {
-  files = Files.load(wanted => {
+  lists = reading.Lists.load(wanted => {
     at = example.find_where(((name, _)) => name == wanted) else panic("the example is complete")
     var bytes = copy example[at].1
     if at == Int(file) % example.size {
@@ -630,6 +632,6 @@ test "damaged input is refused or merged, and never crashes" (
     bytes.utf8_lossy()
   })
 
-  merged = make_plan(files) catch _ { return }
+  merged = make_plan(Files { lists, earlier: none }) catch _ { return }
   expect documents(merged, :es).size == merged.today.villages.size + 3
 }

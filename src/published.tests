@@ -1,7 +1,7 @@
 import ./exchange
 import ./merging
-import ./reading { Files }
-import ./samples { files, phones }
+import ./reading
+import ./samples { files, phones, with_earlier }
 import ./summary
 
 test "each line of each village has an active row, shared or not" {
@@ -40,7 +40,7 @@ test "a row whose line has left is retired with one warning, and every retired r
 
     """
 
-  again = merging.make_plan(Files { ..given, earlier: record(merged) })
+  again = merging.make_plan(with_earlier(given, record(merged)))
   expect summary.warnings(again, []) == [] and record(again) == record(merged)
 }
 
@@ -65,7 +65,7 @@ test "former numbers come last and in order, unless their village has them as ol
 
     """
 
-  again = merging.make_plan(Files { ..given, earlier: record(merged) })
+  again = merging.make_plan(with_earlier(given, record(merged)))
   expect record(again) == record(merged)
   expect newly_retired(merged) == [] and newly_retired(again) == []
 }
@@ -82,6 +82,6 @@ test "the file reads back as it was written, whatever is in a village's name" (p
 
   merged = merging.make_plan(files(subscribers))
   imported = exchange.import_table(merged)
-  expect reading.read(Files { ..files(subscribers), earlier: record(merged), imported }).earlier
+  expect reading.read(with_earlier(files(subscribers), record(merged), imported)).earlier
     == entries_of(merged)
 }

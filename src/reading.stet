@@ -1,22 +1,16 @@
 // Turns the input files into Networks, or says what's wrong with them.
-import ./exchange
+import ./earlier_plan { EarlierFiles }
 import ./networks { Feature, Kind, Line, Networks, Route, Target, When }
 import ./numbers { Number, Reserved }
-import ./published { Entry, Status }
+import ./published { Entry }
 import ./refusals { Problem, Source, refuse_any }
 import ./sheets { BadRow, Columns, Row }
 
-// The text of each input file. `earlier` is the numbers.csv of a plan that's to be held, and
-// `imported` is its exchange.csv.
-pub data Files {
-  subscribers: Text,
-  groups: Text,
-  services: Text,
-  forwards: Text,
-  reserved: Text,
-  earlier: Text? = none,
-  imported: Text? = none,
-}
+// The text of each file in the input folder.
+pub data Lists { subscribers: Text, groups: Text, services: Text, forwards: Text, reserved: Text }
+
+// All that a run reads. There's an earlier plan only with --keep.
+pub data Files { lists: Lists, earlier: EarlierFiles? }
 
 pub data Input { networks: Networks, reserved: List<Reserved>, earlier: List<Entry> }
 
@@ -26,25 +20,19 @@ type Reader {
   // Where each of the networks' lines was defined.
   sources: List<Source> = [],
   sim_lines: Map<Text, Size> = Map(),
-  earlier: List<Entry> = [],
-  // Where each active row of numbers.csv is, by its village's key and its old number.
-  active_lines: Map<(Text, Text), Size> = Map(),
-  missing_villages: Set<Text> = Set(),
 }
 
-table Sheet   | file: Str         | needed: Str                        | optional: Str {
-  subscribers | "subscribers.csv" | "village number name sim"          | "status"
-  groups      | "groups.csv"      | "village number name members"      | ""
-  services    | "services.csv"    | "village code name emergency to"   | ""
-  forwards    | "forwards.csv"    | "village from when to"             | ""
-  reserved    | "reserved.csv"    | "first last purpose"               | ""
-  earlier     | published.file    | "village old_number number status" | ""
-  imported    | exchange.file     | "number"                           | ""
+table Sheet   | file: Str         | needed: Str                      | optional: Str {
+  subscribers | "subscribers.csv" | "village number name sim"        | "status"
+  groups      | "groups.csv"      | "village number name members"    | ""
+  services    | "services.csv"    | "village code name emergency to" | ""
+  forwards    | "forwards.csv"    | "village from when to"           | ""
+  reserved    | "reserved.csv"    | "first last purpose"             | ""
 }
 
 // `text_of` returns what's in the file with that name.
-pub fn Files.load<E>(text_of: fn(Str) -> Text fails E) -> Files {
-  Files {
+pub fn Lists.load<E>(text_of: fn(Str) -> Text fails E) -> Lists {
+  Lists {
     subscribers: text_of(Sheet.subscribers.file),
     groups: text_of(Sheet.groups.file),
     services: text_of(Sheet.services.file),
@@ -56,24 +44,20 @@ pub fn Files.load<E>(text_of: fn(Str) -> Text fails E) -> Files {
 // Each stage refers to what the one before it read, so it only runs if that was all accepted.
 // Otherwise one mistake would be reported many times over.
 pub fn read(files: Files) -> Input {
+  lists = files.lists
   var reader = Reader {}
-  refuse_any(Sheet.subscribers.read(files.subscribers, row => reader.add_subscriber(row)))
+  refuse_any(Sheet.subscribers.read(lists.subscribers, row => reader.add_subscriber(row)))
   refuse_any(
-    Sheet.groups.read(files.groups, row => reader.add_group(row))
-      + Sheet.services.read(files.services, row => reader.add_service(row))
-      + Sheet.reserved.read(files.reserved, row => reader.add_range(row))
+    Sheet.groups.read(lists.groups, row => reader.add_group(row))
+      + Sheet.services.read(lists.services, row => reader.add_service(row))
+      + Sheet.reserved.read(lists.reserved, row => reader.add_range(row))
   )
   refuse_any(
-    reader.broken_lines() + Sheet.forwards.read(files.forwards, row => reader.add_forward(row))
+    reader.broken_lines() + Sheet.forwards.read(lists.forwards, row => reader.add_forward(row))
   )
 
-  if files.earlier is some(text) {
-    refuse_any(Sheet.earlier.read(text, row => reader.add_entry(row)))
-  }
-
-  if files.imported is some(text) { refuse_any(lost_numbers(text, reader.earlier)) }
-
-  Input { networks: reader.networks, reserved: reader.reserved, earlier: reader.earlier }
+  earlier = earlier_plan.read(files.earlier, reader.networks)
+  Input { networks: reader.networks, reserved: reader.reserved, earlier }
 }
 
 fn Sheet.read(self, text: Str, accept: fn(Row) fails BadRow) -> List<Problem> {
@@ -82,7 +66,7 @@ fn Sheet.read(self, text: Str, accept: fn(Row) fails BadRow) -> List<Problem> {
 }
 
 fn Reader.add_subscriber(edit self, row: Row) {
-  village = @networks.find_or_add_village(village_name_in(row))
+  village = @networks.find_or_add_village(row.village_name())
   number = row.number("number")
   match row.cell("status").lower_ascii() {
     "" | "active" => @add_phone(village, number, row)
@@ -165,48 +149,6 @@ fn Reader.add_range(edit self, row: Row) {
   @reserved.push(Reserved { first, last, purpose: row.cell("purpose") })
 }
 
-fn Reader.add_entry(edit self, row: Row) {
-  village_name = village_name_in(row)
-  entry = Entry {
-    village_name,
-    village: @networks.find_village(village_name),
-    old_number: row.number("old_number"),
-    number: row.number("number"),
-    status: Status.from_name(row.cell("status").lower_ascii())
-      else fail BadRow { message: "the status has to be active or retired" },
-  }
-
-  if entry.status == :active {
-    key = networks.village_key(village_name)
-    if @active_lines.get((key, entry.old_number)) is some(line) {
-      fail BadRow {
-        message: "{village_name}'s {entry.old_number} already has an active row, on line {line}",
-      }
-    }
-
-    @active_lines[(key, entry.old_number)] = row.line
-
-    // A misspelled or forgotten village would have all of its numbers retired. It's reported once.
-    if entry.village is none and @missing_villages.add(key) {
-      fail BadRow { message: "{village_name} has active rows, but isn't in subscribers.csv" }
-    }
-  }
-
-  @earlier.push(entry)
-}
-
-// A number that numbers.csv has lost would be neither held nor kept from somebody else.
-fn lost_numbers(imported: Str, earlier: [Entry]) -> List<Problem> {
-  var known = Set.of(earlier.map(entry => "{entry.number}"))
-  Sheet.imported.read(imported, row => {
-    // A number has a row for each of its routes, but it's reported once.
-    number = row.number("number")
-    if known.add(number) {
-      fail BadRow { message: "{number} was published, but has no row in numbers.csv" }
-    }
-  })
-}
-
 fn Reader.add_line(edit self, line: Line, take source: Source) {
   // Unless it's marked, it could be renumbered.
   if line.kind != :emergency and numbers.handset_emergency_codes.has(line.number) {
@@ -248,15 +190,6 @@ fn Reader.broken_lines(self) -> List<Problem> {
   }
 
   problems
-}
-
-fn village_name_in(row: Row) -> Text {
-  name = row.filled_cell("village")
-  if networks.village_key(name).is_empty() {
-    fail BadRow { message: "a village's name needs a letter or a digit" }
-  }
-
-  name
 }
 
 fn parse_condition(word: Str) -> When {

@@ -1,12 +1,12 @@
 import ./samples
 
-fn problems_in(files: Files) -> List<Text> { refusals.reasons_against(() => read(files)) }
+pub fn problems_in(files: Files) -> List<Text> { refusals.reasons_against(() => read(files)) }
 
 test "subscribers are read as a spreadsheet saves them" {
   subscribers =
     "\u{feff}Name; Number ;Village;SIM;Notes\r\n\"Luz,\t Ana\";021 ;Tabaá;7;x\r\n;;;;\r\n"
       + "Juan;22;TABAA;8;\r\n"
-  found = read(Files { ..samples.files(""), subscribers }).networks
+  found = read(samples.only_subscribers(subscribers)).networks
   expect found.villages.map(village => village.name) == ["Tabaá"]
   expect found.lines.map(line => "{line.number} {line.name}") == ["021 Luz, Ana", "22 Juan"]
   expect found.find(0, "22") == 1 and found.find(0, "21") is none
@@ -42,7 +42,7 @@ test "every bad subscriber is reported" {
   ]
 }
 
-expect problems_in(Files { ..samples.files(""), subscribers: "village,number,name\nA,21,Luz" })
+expect problems_in(samples.only_subscribers("village,number,name\nA,21,Luz"))
   == ["subscribers.csv:1: there's no column named sim"]
 
 const two_villages = "A,21,Luz,1,\nA,22,Juan,2,\nA,23,,,former\nB,24,Rosa,3,"
@@ -149,11 +149,32 @@ test "a row with a cell missing doesn't hide the mistakes below it, and a blank 
 
 test "columns that are ignored may have the same name, but not those that are read" {
   notes = "village,number,Notes,name,sim,notes\nA,21,x,Luz,1,y"
-  expect problems_in(Files { ..samples.files(""), subscribers: notes }) == []
+  expect problems_in(samples.only_subscribers(notes)) == []
 
   statuses = "village,number,name,sim,status,Status\nA,21,Luz,1,,former"
-  expect problems_in(Files { ..samples.files(""), subscribers: statuses })
+  expect problems_in(samples.only_subscribers(statuses))
     == ["subscribers.csv:1: two columns are named status"]
+}
+
+table Sample  | file: Str         | text: Str {
+  subscribers | "subscribers.csv" | "village,number,name,sim,status\nA,21,Luz,1,\nA,22,Juan,2,\nA,23,,,former\nB,24,Rosa,3,"
+  groups      | "groups.csv"      | "village,number,name,members\nA,30,Clinic,21 22"
+  services    | "services.csv"    | "village,code,name,emergency,to\nA,911,Help,yes,30"
+  forwards    | "forwards.csv"    | "village,from,when,to\nA,21,busy,22"
+  reserved    | "reserved.csv"    | "first,last,purpose\n0,0,Outside"
+  numbers     | "numbers.csv"     | "village,old_number,number,status\nA,21,21,active"
+  exchange    | "exchange.csv"    | "number\n21"
+}
+
+fn sample_named(file: Str) -> Sample {
+  Sample.all.first_where(sample => sample.file == file) else panic("each file has a sample")
+}
+
+fn load_samples(text_of: fn(Sample) -> Text) -> Files {
+  Files {
+    lists: Lists.load(file => text_of(sample_named(file))),
+    earlier: EarlierFiles.load(file => text_of(sample_named(file)), _ => true),
+  }
 }
 
 const headings = ["notes", "Notes", "", "paid", "village", "to", "status", "purpose"]
@@ -162,30 +183,10 @@ type Extras = List<(u8, Bool)> where it.size <= 4
 
 test "extra columns change nothing, unless one repeats a column that's read" (
   extras: Extras,
-  sheet: Sheet,
+  widened: Sample,
 ) {
-  var plain = samples.files(
-    two_villages,
-    groups: "A,30,Clinic,21 22",
-    services: "A,911,Help,yes,30",
-    forwards: "A,21,busy,22",
-    reserved: "0,0,Outside",
-    earlier: "A,21,21,active",
-  )
-  earlier = plain.earlier else panic("it was just given")
-  imported: Text = "number\n21"
-  plain.imported = imported
-  texts = [
-    plain.subscribers,
-    plain.groups,
-    plain.services,
-    plain.forwards,
-    plain.reserved,
-    earlier,
-    imported,
-  ]
-  var lines = texts[Int(sheet)].lines().map(line => "{line}"), is_repeat = false
-  own_columns = texts[Int(sheet)].lines()[0].split(',').list()
+  var lines = widened.text.lines().map(line => "{line}"), is_repeat = false
+  own_columns = widened.text.lines()[0].split(',').list()
   for (pick, is_first) in extras {
     heading = headings[Int(pick) % headings.size]
     if own_columns.has(heading) { is_repeat = true }
@@ -195,80 +196,10 @@ test "extra columns change nothing, unless one repeats a column that's read" (
     }
   }
 
-  var wider = Files.load(file => {
-    at = Sheet.all.find_where(other => other.file == file) else panic("it's one of the sheets")
-    if at == Int(sheet) { lines.join("\n") } else { texts[at] }
-  })
-
-  wider.earlier = if sheet == :earlier { lines.join("\n") } else { earlier }
-  wider.imported = if sheet == :imported { lines.join("\n") } else { imported }
-
+  wider = load_samples(sample => if sample == widened { lines.join("\n") } else { sample.text })
   if is_repeat {
     expect read(wider) fails refusals.Refusal { .. }
   } else {
-    expect read(wider) == read(plain)
+    expect read(wider) == read(load_samples(sample => sample.text))
   }
-}
-
-test "numbers.csv is read like any input file" {
-  earlier = "\u{feff}Status;Number;Old_Number;Village;Notes\r\nActive; 421 ;21;TABAA;x\r\n;;;;\r\n"
-    + "retired;0321;021;Gone;\r\n"
-  found = read(Files { ..samples.files(samples.phones("A:21 Tabaá:21")), earlier }).earlier
-  expect found == [
-    Entry { village_name: "TABAA", village: 1, old_number: "21", number: "421", status: :active },
-    Entry {
-      village_name: "Gone",
-      village: none,
-      old_number: "021",
-      number: "0321",
-      status: :retired,
-    },
-  ]
-}
-
-test "every bad row of numbers.csv is reported, and a missing village once" {
-  rows = """
-    A,21,21,active
-    A,21,321,retired
-    a,21,421,active
-    A,99,99,active
-    A,99,99,active
-    A,2x,22,active
-    A,22,,retired
-    A,22,22,
-    A,22,22,former
-    ?,22,22,retired
-    A,22,22
-    Tabaá,21,521,active
-    TABAA,22,522,active
-    """
-  expect problems_in(samples.files(samples.phones("A:21"), earlier: rows)) == [
-    "numbers.csv:4: a's 21 already has an active row, on line 2",
-    "numbers.csv:6: A's 99 already has an active row, on line 5",
-    "numbers.csv:7: \"2x\" can't be dialed: use 0-9, * and #",
-    "numbers.csv:8: the number column is empty",
-    "numbers.csv:9: the status has to be active or retired",
-    "numbers.csv:10: the status has to be active or retired",
-    "numbers.csv:11: a village's name needs a letter or a digit",
-    "numbers.csv:12: a row has a different number of cells than the header",
-    "numbers.csv:13: Tabaá has active rows, but isn't in subscribers.csv",
-  ]
-}
-
-test "an empty numbers.csv isn't taken for a plan with no numbers" {
-  expect problems_in(Files { ..samples.files(samples.phones("A:21")), earlier: "" }).size == 4
-}
-
-test "each number of the import needs a row in numbers.csv, and being an old number isn't enough" {
-  given = samples.files(samples.phones("A:21"), earlier: "A,21,421,active\nB,22,522,retired")
-  imported = "To;Number\nx;421\nx;522\nx;22\ny;22\nx;0421\nx;2x\n421\n\"x\ny\";421"
-  expect problems_in(Files { ..given, imported }) == [
-    "exchange.csv:4: 22 was published, but has no row in numbers.csv",
-    "exchange.csv:6: 0421 was published, but has no row in numbers.csv",
-    "exchange.csv:7: \"2x\" can't be dialed: use 0-9, * and #",
-    "exchange.csv:8: a row has a different number of cells than the header",
-    "exchange.csv:9: a cell has a line break: remove it, or the stray quote before it",
-  ]
-  expect problems_in(Files { ..given, imported: "" })
-    == ["exchange.csv:1: there's no column named number"]
 }

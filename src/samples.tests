@@ -1,6 +1,7 @@
 // Inputs for the tests of several modules.
 import ./choosing { Choice }
-import ./reading { Files }
+import ./earlier_plan { EarlierFiles }
+import ./reading { Files, Lists }
 
 // Puts each file's header above its rows.
 pub fn files(
@@ -11,14 +12,26 @@ pub fn files(
   reserved: Str = "",
   earlier: Str? = none,
 ) -> Files {
-  Files {
+  lists = Lists {
     subscribers: "village,number,name,sim,status\n{subscribers}",
     groups: "village,number,name,members\n{groups}",
     services: "village,code,name,emergency,to\n{services}",
     forwards: "village,from,when,to\n{forwards}",
     reserved: "first,last,purpose\n{reserved}",
-    earlier: earlier.map(rows => "village,old_number,number,status\n{rows}"),
   }
+
+  rows = earlier else return Files { lists, earlier: none }
+  Files { lists, earlier: EarlierFiles { numbers_csv: "village,old_number,number,status\n{rows}" } }
+}
+
+// The only rows are in subscribers.csv, whose whole text is given.
+pub fn only_subscribers(text: Str) -> Files {
+  Files { lists: Lists { ..files("").lists, subscribers: text }, earlier: none }
+}
+
+// The same lists, with the whole text of an earlier plan's files.
+pub fn with_earlier(given: Files, numbers_csv: Str, exchange_csv: Str? = none) -> Files {
+  Files { ..given, earlier: EarlierFiles { numbers_csv, exchange_csv } }
 }
 
 // Returns the subscribers' rows for a list such as "A:21 B:21", each with its own name and sim.

@@ -1,6 +1,7 @@
 // Reads the rows of a CSV file that a person made, and collects what's wrong with them.
 import csv
 import unicode
+import ./networks
 import ./numbers { Number }
 import ./refusals { Problem, Source }
 
@@ -28,6 +29,15 @@ pub fn Row.filled_cell(self, column: Str) -> Str {
 pub fn Row.number(self, column: Str) -> Number {
   cell = @filled_cell(column)
   Number.of(cell) else fail BadRow { message: "\"{cell}\" can't be dialed: use 0-9, * and #" }
+}
+
+pub fn Row.village_name(self) -> Str {
+  name = @filled_cell("village")
+  if networks.village_key(name).is_empty() {
+    fail BadRow { message: "a village's name needs a letter or a digit" }
+  }
+
+  name
 }
 
 // Passes each row to `accept`, and returns the problems. It goes on after a bad row, so that one
