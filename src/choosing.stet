@@ -1,4 +1,5 @@
 // The prefixes that villages have chosen for themselves, with --prefix VILLAGE=DIGITS.
+import ./earlier_plan { EarlierPlan }
 import ./networks { Networks }
 import ./numbers { Number }
 import ./refusals { Problem, refuse_any }
@@ -60,6 +61,28 @@ pub fn check_villages(today: Networks, choices: [Choice]) {
   refuse_any(unknown.map(choice => {
     Problem { message: "{choice.village} chose a prefix, but isn't in subscribers.csv" }
   }))
+}
+
+// Fails if a village has chosen another's held prefix, unless it has a held number there already.
+pub fn check_held_prefixes(today: Networks, earlier: EarlierPlan, choices: [Choice]) {
+  var new_choices = by_village(today, choices)
+  for at, line in today.lines {
+    prefix = new_choices[line.village] else continue
+    if earlier.held[at] == "{prefix}{line.number}" { new_choices[line.village] = none }
+  }
+
+  var problems = List<Problem>()
+  for at, chooser in today.villages {
+    prefix = new_choices[at] else continue
+    for other, owner in today.villages {
+      if earlier.held_prefixes[other] == prefix {
+        message = "{chooser.name} can't choose {prefix}: it's {owner.name}'s held prefix"
+        problems.push(Problem { message })
+      }
+    }
+  }
+
+  refuse_any(problems)
 }
 
 // Returns what each village chose, in their order, or none for one that didn't.

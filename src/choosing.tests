@@ -41,3 +41,27 @@ test "a village is matched as in the input files, and each that isn't there is n
     "Taba chose a prefix, but isn't in subscribers.csv",
   ]
 }
+
+// A's held prefix is 4, though it has a number behind 5, which is B's. C has none that's held.
+fn refused_choices(list: Str) -> List<Text> {
+  input = reading.read(
+    files(
+      phones("A:21 A:22 B:21 C:23 C:24"),
+      services: "A,80,X,no,feature:x\nC,80,X,no,feature:x",
+      earlier: "A,21,421,active\nA,80,480,active\nA,22,522,active\nB,21,521,active\n"
+        + "C,23,423,retired\nC,25,425,active",
+    )
+  )
+  chosen = choices(list)
+  refusals.reasons_against(() => check_held_prefixes(input.networks, input.earlier, chosen))
+}
+
+test "another's held prefix is refused, despite a retired number or a new shared code behind it" {
+  expect refused_choices("c=4") == ["C can't choose 4: it's A's held prefix"]
+  expect refused_choices("A=7 B=4 C=5")
+    == ["B can't choose 4: it's A's held prefix", "C can't choose 5: it's B's held prefix"]
+}
+
+test "a village may choose digits that it's already behind, or that only clash with a held prefix" {
+  expect refused_choices(each("A=4 B=5", "A=5", "C=42", "C=04")) == []
+}

@@ -1,5 +1,4 @@
 // The earlier plan that --keep names: reads its files, and finds what it holds.
-import ./choosing { Choice }
 import ./exchange
 import ./networks { Line, Networks }
 import ./numbers { Number, Reserved }
@@ -21,12 +20,46 @@ pub fn EarlierFiles.load<E>(
   }
 }
 
-// Having no earlier plan is like having one with no rows.
-pub fn read(files: EarlierFiles?, today: Networks) -> List<Entry> {
-  given = files else return []
+// What the earlier plan means for today's networks. Without --keep it has no entries.
+pub type EarlierPlan {
+  // The rows of its numbers.csv.
+  pub readonly entries: List<Entry>,
+  // The published number of each of today's lines, in their order, or none for a line that's new.
+  pub readonly held: List<Number?>,
+  // The held prefix of each village, in their order, or none for one that has none.
+  pub readonly held_prefixes: List<Text?>,
+}
+
+fn EarlierPlan.new(today: Networks, take entries: List<Entry>) -> EarlierPlan {
+  var held: List<Number?> = List.filled(today.lines.size, none)
+  for entry in entries {
+    if entry.held_line(today) is some(at) { held[at] = entry.number }
+  }
+
+  held_prefixes = prefixes_in(today, held)
+  EarlierPlan { entries, held, held_prefixes }
+}
+
+// A village's prefix is the one that most often stands before the old number in its held numbers.
+fn prefixes_in(today: Networks, held: [Number?]) -> List<Text?> {
+  var counts = List.filled(today.villages.size, Map<Text, Int>())
+  for at, line in today.lines {
+    number = held[at] else continue
+    prefix = number.strip_suffix(line.number) else continue
+    if not prefix.is_empty() { counts[line.village].increment(prefix) }
+  }
+
+  counts.map(village => {
+    best = try village.entry_list().min_by(entry => (-entry.value, entry.key.size, entry.key[..]))
+    best.key
+  })
+}
+
+pub fn read(files: EarlierFiles?, today: Networks) -> EarlierPlan {
+  given = files else return EarlierPlan(today, [])
   entries = read_entries(given.numbers_csv, today)
   if given.exchange_csv is some(text) { check_none_lost(text, entries) }
-  entries
+  EarlierPlan(today, entries)
 }
 
 fn read_entries(numbers_csv: Str, today: Networks) -> List<Entry> {
@@ -84,92 +117,30 @@ fn check_none_lost(exchange_csv: Str, entries: [Entry]) {
   }))
 }
 
-// What an earlier plan decides: a number for each line, and a prefix for each village, or none.
-pub data Settled { numbers: List<Number?>, prefixes: List<Text?> }
-
-pub fn settle(
-  today: Networks,
-  reserved: [Reserved],
-  earlier: [Entry],
-  choices: [Choice],
-) -> Settled {
-  held = held_numbers(today, earlier)
-  check(today, reserved, held)
-  prefixes = prefixes_in(today, held)
-  check_choices(today, held, prefixes, choices)
-  Settled { numbers: with_shared_codes(today, held), prefixes }
-}
-
-// A new code takes the number of a held one that it shares with, and its own if it can.
-fn with_shared_codes(today: Networks, held: [Number?]) -> List<Number?> {
+// This is `held`, except that a new code takes the number of a held one that it shares with, and
+// its own if it can.
+pub fn EarlierPlan.held_or_shared(self, today: Networks) -> List<Number?> {
   var held_codes = Map<Text, List<Size>>()
   for at, line in today.lines {
-    if held[at] is not none and line.kind is :service | :emergency {
+    if @held[at] is not none and line.kind is :service | :emergency {
       held_codes.get_or_insert(line.number, []).push(at)
     }
   }
 
-  List.filled_by(held.size, at => {
-    if held[at] is some(number) { return number }
+  List.filled_by(@held.size, at => {
+    if @held[at] is some(number) { return number }
     line = today.lines[at]
     partners = (try held_codes.get(line.number)).filter(code => today.lines[code].can_share(line))
-    held[try partners.min_by(partner => held[partner] != line.number)]
+    @held[try partners.min_by(partner => @held[partner] != line.number)]
   })
-}
-
-// A village's prefix is the one that most often stands before the old number in its held numbers.
-fn prefixes_in(today: Networks, held: [Number?]) -> List<Text?> {
-  var counts = List.filled(today.villages.size, Map<Text, Int>())
-  for at, line in today.lines {
-    number = held[at] else continue
-    prefix = number.strip_suffix(line.number) else continue
-    if not prefix.is_empty() { counts[line.village].increment(prefix) }
-  }
-
-  counts.map(village => {
-    best = try village.entry_list().min_by(entry => (-entry.value, entry.key.size, entry.key[..]))
-    best.key
-  })
-}
-
-// Fails if a village has chosen another's held prefix, unless it has a held number there already.
-fn check_choices(today: Networks, held: [Number?], prefixes: [Text?], choices: [Choice]) {
-  var new_choices = choosing.by_village(today, choices)
-  for at, line in today.lines {
-    prefix = new_choices[line.village] else continue
-    if held[at] == "{prefix}{line.number}" { new_choices[line.village] = none }
-  }
-
-  var problems = List<Problem>()
-  for at, chooser in today.villages {
-    prefix = new_choices[at] else continue
-    for other, owner in today.villages {
-      if prefixes[other] == prefix {
-        message = "{chooser.name} can't choose {prefix}: it's {owner.name}'s held prefix"
-        problems.push(Problem { message })
-      }
-    }
-  }
-
-  refuse_any(problems)
-}
-
-// Returns the published number of each line, in their order, or none for a line that's new.
-fn held_numbers(today: Networks, earlier: [Entry]) -> List<Number?> {
-  var held: List<Number?> = List.filled(today.lines.size, none)
-  for entry in earlier {
-    if entry.held_line(today) is some(at) { held[at] = entry.number }
-  }
-
-  held
 }
 
 // Fails if holding a number would break another rule.
-fn check(today: Networks, reserved: [Reserved], held: [Number?]) {
-  clashes = clashes_among_fixed(today, held)
+pub fn EarlierPlan.check_can_hold(self, today: Networks, reserved: [Reserved]) {
+  clashes = clashes_among_fixed(today, @held)
   var problems = List<Problem>()
   for at, line in today.lines {
-    number = held[at] else continue
+    number = @held[at] else continue
     reason = objection_to(line, number, reserved) else clashes.get(number) else continue
     village = today.villages[line.village].name
     problems.push(Problem { message: "{village}'s {line.number} can't keep {number}: {reason}" })

@@ -4,7 +4,7 @@ import ./samples { files, phones, with_earlier }
 test "numbers.csv is read like any input file" {
   earlier = "\u{feff}Status;Number;Old_Number;Village;Notes\r\nActive; 421 ;21;TABAA;x\r\n;;;;\r\n"
     + "retired;0321;021;Gone;\r\n"
-  found = reading.read(with_earlier(files(phones("A:21 Tabaá:21")), earlier)).earlier
+  found = reading.read(with_earlier(files(phones("A:21 Tabaá:21")), earlier)).earlier.entries
   expect found == [
     Entry { village_name: "TABAA", village: 1, old_number: "21", number: "421", status: :active },
     Entry {
@@ -68,8 +68,8 @@ test "each number of the import needs a row in numbers.csv, and being an old num
 // Returns the reasons for a refusal, without the advice that has to follow them.
 fn objections(given: Files) -> List<Text> {
   input = reading.read(given)
-  held = held_numbers(input.networks, input.earlier)
-  var reasons = refusals.reasons_against(() => check(input.networks, input.reserved, held))
+  var reasons =
+    refusals.reasons_against(() => input.earlier.check_can_hold(input.networks, input.reserved))
   if reasons.pop() is some(advice) {
     expect advice == "to let a line move, mark its row retired in numbers.csv"
     expect not reasons.is_empty()
@@ -81,7 +81,7 @@ fn objections(given: Files) -> List<Text> {
 test "a line is held by its village and old number, and only by an active row" {
   earlier = "b,21,421,active\nB,22,422,retired\nA,22,522,active\nB,30,30,active"
   input = reading.read(files(phones("A:21 B:21 B:22"), groups: "B,30,G,21", earlier: earlier))
-  expect held_numbers(input.networks, input.earlier) == [none, "421", none, "30"]
+  expect input.earlier.held == [none, "421", none, "30"]
 }
 
 test "each number that a new range takes is named, unless it's an emergency code" {
@@ -172,8 +172,7 @@ fn prefix_for(changes: Str) -> Text? {
     earlier.add("A,{change.replace(":", ",")},active\n")
   }
 
-  input = reading.read(files(phones(subscribers), earlier: earlier))
-  settle(input.networks, input.reserved, input.earlier, []).prefixes[1]
+  reading.read(files(phones(subscribers), earlier: earlier)).earlier.held_prefixes[1]
 }
 
 test "a village's prefix is the commonest in its held numbers, then the shorter, then the lower" {
@@ -182,28 +181,4 @@ test "a village's prefix is the commonest in its held numbers, then the shorter,
   expect prefix_for("21:521 22:422 23:623") == "4"
   expect prefix_for("21:21 22:22 23:423") == "4"
   expect prefix_for("21:21 22:32 *1:*2") is none
-}
-
-// A's held prefix is 4, though it has a number behind 5, which is B's. C has none that's held.
-fn refused_choices(choices: Str) -> List<Text> {
-  input = reading.read(
-    files(
-      phones("A:21 A:22 B:21 C:23 C:24"),
-      services: "A,80,X,no,feature:x\nC,80,X,no,feature:x",
-      earlier: "A,21,421,active\nA,80,480,active\nA,22,522,active\nB,21,521,active\n"
-        + "C,23,423,retired\nC,25,425,active",
-    )
-  )
-  chosen = samples.choices(choices)
-  refusals.reasons_against(() => settle(input.networks, input.reserved, input.earlier, chosen))
-}
-
-test "another's held prefix is refused, despite a retired number or a new shared code behind it" {
-  expect refused_choices("c=4") == ["C can't choose 4: it's A's held prefix"]
-  expect refused_choices("A=7 B=4 C=5")
-    == ["B can't choose 4: it's A's held prefix", "C can't choose 5: it's B's held prefix"]
-}
-
-test "a village may choose digits that it's already behind, or that only clash with a held prefix" {
-  expect refused_choices(each("A=4 B=5", "A=5", "C=42", "C=04")) == []
 }

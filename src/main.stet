@@ -109,8 +109,7 @@ fn run(options: Options, choices: [Choice]) {
   merged = merging.make_plan(load(options), choices)
   save(options.output.path(), merging.documents(merged, options.language))
   for warning in summary.warnings(merged, choices) { print_error("oneplan: warning: {warning}") }
-  counts = if options.keep is none { summary.counts(merged) } else { summary.rerun_counts(merged) }
-  Console.print(counts.trim_end())
+  Console.print(summary.counts(merged, is_rerun: options.keep is not none).trim_end())
 }
 
 fn main() -> u8 {

@@ -30,7 +30,10 @@ pub fn make_plan(files: Files, choices: [Choice] = []) -> Plan {
 
   input = reading.read(files)
   choosing.check_villages(input.networks, choices)
-  proposal = replacing.propose(input.networks, input.reserved, input.earlier, choices)
+  input.earlier.check_can_hold(input.networks, input.reserved)
+  choosing.check_held_prefixes(input.networks, input.earlier, choices)
+
+  proposal = replacing.propose(input, choices)
   plan.approve(input.networks, input.reserved, input.earlier, proposal) catch broken {
     panic("the proposed numbers break a rule: {broken.name}")
   }

@@ -1,10 +1,9 @@
 // Decides which lines have to move to a new number, so that as few as possible do.
 import sorted { SortedSet }
 import ./choosing { Choice }
-import ./earlier_plan { Settled }
 import ./networks { Kind, Networks }
-import ./numbers { Number, Reserved }
-import ./published { Entry }
+import ./numbers { Number }
+import ./reading { Input }
 import ./refusals { Refusal }
 import ./space { Space }
 
@@ -29,15 +28,11 @@ pub data Decision { settled: List<Number?>, movers: List<Holder>, space: Space }
 // it begins, or 0. There's one for each contender, in their order.
 data Fit { keepers: List<Holder>, margins: List<Int> }
 
-pub fn decide(
-  today: Networks,
-  reserved: [Reserved],
-  earlier: [Entry],
-  choices: [Choice],
-) -> Decision {
-  settled = earlier_plan.settle(today, reserved, earlier, choices)
-  held = SortedSet.of(settled.numbers.filter_map(number => "{try number}"))
-  holders = holders_of(today, settled)
+pub fn decide(input: Input, choices: [Choice]) -> Decision {
+  Input { networks: today, reserved, earlier } = input
+  settled = earlier.held_or_shared(today)
+  held = SortedSet.of(settled.filter_map(number => "{try number}"))
+  holders = holders_of(today, settled, earlier.held_prefixes)
   emergencies = holders.filter(holder => holder.kind == :emergency)
   emergency_codes = emergencies.map(holder => "{holder.number}").sorted()
   for at in 1..emergency_codes.size {
@@ -56,8 +51,8 @@ pub fn decide(
 
   old_numbers = today.lines.map(line => "{line.number}")
     + today.former_numbers.map(former => "{former.number}")
-    + earlier.map(entry => "{entry.old_number}")
-    + earlier.map(entry => "{entry.number}")
+    + earlier.entries.map(entry => "{entry.old_number}")
+    + earlier.entries.map(entry => "{entry.number}")
   loop {
     fit = most_that_fit(contenders)
     kept = fit.keepers + copy emergencies
@@ -65,14 +60,10 @@ pub fn decide(
     movers = holders.filter(holder => not kept_lines.has(holder.lines[0]))
     left = Space(reserved, old_numbers, kept.map(holder => "{holder.number}") + held.keys())
     following = with_choices(today, choices, movers)
-    if has_room(left, following) {
-      return Decision { settled: settled.numbers, movers: following, space: left }
-    }
+    if has_room(left, following) { return Decision { settled, movers: following, space: left } }
 
     // No number moves for the sake of a choice, so the held prefixes are tried too.
-    if has_room(left, movers) {
-      return Decision { settled: settled.numbers, movers, space: left }
-    }
+    if has_room(left, movers) { return Decision { settled, movers, space: left } }
 
     // The kept numbers fill the whole plan, so one has to go, and the replacements will begin with
     // it.
@@ -117,10 +108,10 @@ fn with_choices(today: Networks, choices: [Choice], movers: [Holder]) -> List<Ho
 }
 
 // Leaves out the lines that are settled.
-fn holders_of(today: Networks, settled: Settled) -> List<Holder> {
+fn holders_of(today: Networks, settled: [Number?], held_prefixes: [Text?]) -> List<Holder> {
   var holders = List<Holder>(), by_number = Map<Text, List<Size>>()
   for at, line in today.lines {
-    if settled.numbers[at] is not none { continue }
+    if settled[at] is not none { continue }
     edit rivals = by_number.get_or_insert(line.number, [])
     if rivals.first_where(rival => today.lines[holders[rival].lines[0]].can_share(line))
         is some(partner) {
@@ -137,7 +128,7 @@ fn holders_of(today: Networks, settled: Settled) -> List<Holder> {
   }
 
   for edit holder in holders {
-    holder.prefixes = holder.lines.filter_map(at => settled.prefixes[today.lines[at].village])
+    holder.prefixes = holder.lines.filter_map(at => held_prefixes[today.lines[at].village])
   }
 
   holders

@@ -4,7 +4,7 @@ import ./samples { files, phones }
 // Returns the lines that have to change, as in "A:21 B:21".
 fn movers(given: Files) -> Text {
   input = reading.read(given)
-  decide(input.networks, input.reserved, input.earlier, []).movers
+  decide(input, []).movers
     .flat_map(holder => holder.lines)
     .map(at => {
       line = input.networks.lines[at]

@@ -1,15 +1,16 @@
 // The shared plan. A Plan can only come from `approve`, and all output is written from a Plan.
+import ./earlier_plan { EarlierPlan }
 import ./networks { Line, Networks, Route, Target }
 import ./numbers { Number, Reserved }
 import ./published { Entry }
 import ./rules { are_one_code, begins }
 
-// `lines` are today's lines, in the same order, with their new numbers and references. `earlier`
-// has the rows of the plan that this one holds, if there's one.
+// `lines` are today's lines, in the same order, with their new numbers and references. The claims
+// and the check use only the earlier plan's entries, and work out for themselves what's held.
 pub type Plan {
   pub readonly today: Networks,
   pub readonly reserved: List<Reserved>,
-  pub readonly earlier: List<Entry>,
+  pub readonly earlier: EarlierPlan,
   pub readonly lines: List<Line>,
 }
   claim @lines.size == @today.lines.size
@@ -32,7 +33,7 @@ pub type Plan {
     every route in line.routes { rules.leads_somewhere(@today.lines, line.village, route.to) }
   }
   // A published number stays with its line while that line is listed.
-  claim every entry in @earlier {
+  claim every entry in @earlier.entries {
     every at, was in @today.lines {
       if rules.holds(entry, was) { @lines[at].number == entry.number }
     }
@@ -40,8 +41,8 @@ pub type Plan {
   // Nobody who dials an old or a published number reaches a replacement that's first given now.
   claim every at, now in @lines {
     if now.number != @today.lines[at].number {
-      rules.is_held(@today.lines, @earlier, now.number)
-        or rules.was_never_used(@today, @earlier, now.number.bytes)
+      rules.is_held(@today.lines, @earlier.entries, now.number)
+        or rules.was_never_used(@today, @earlier.entries, now.number.bytes)
     }
   }
   // Only emergency codes get in the way of what handsets take for an emergency, listed or not.
@@ -72,7 +73,7 @@ pub type BrokenRule =
 pub fn approve(
   take today: Networks,
   take reserved: List<Reserved>,
-  take earlier: List<Entry>,
+  take earlier: EarlierPlan,
   proposal: [Number],
 ) -> Plan {
   require proposal.size == today.lines.size
@@ -100,8 +101,11 @@ pub fn approve(
     }
   }
 
-  if not keeps_held_numbers(today, earlier, proposal) { fail BrokenRule.held_number_changed }
-  if not replacements_are_new(today, earlier, proposal) { fail BrokenRule.reused }
+  if not keeps_held_numbers(today, earlier.entries, proposal) {
+    fail BrokenRule.held_number_changed
+  }
+
+  if not replacements_are_new(today, earlier.entries, proposal) { fail BrokenRule.reused }
 
   lines = List.filled_by(proposal.size, at => rewrite_line(today, proposal, at))
   Plan { today, reserved, earlier, lines }

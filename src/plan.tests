@@ -1,24 +1,23 @@
-import ./reading
+import ./reading { Files }
 import ./samples
+
+fn approve_for(given: Files, proposal: Str) -> Plan {
+  input = reading.read(given)
+  proposed = proposal.words().map(word => Number.of(word) else panic("a number"))
+  approve(input.networks, input.reserved, input.earlier, proposed)
+}
 
 // The lines are A:21, B:21, B:22, B's group 30, A:911, B:911, A:*1 and B:*1.
 fn approved(proposal: Str, earlier: Str? = none) -> Plan {
-  input = reading.read(
-    samples.files(
-      samples.phones("A:21 B:21 B:22") + "A,456,,,former",
-      groups: "B,30,Clinic,21 22",
-      services: "A,911,Help,yes,21\nB,911,Help,yes,30\nA,*1,X,no,feature:x\nB,*1,X,no,feature:x",
-      forwards: "A,21,busy,outside:21\nB,22,busy,21",
-      reserved: "800,999,",
-      earlier: earlier,
-    )
+  given = samples.files(
+    samples.phones("A:21 B:21 B:22") + "A,456,,,former",
+    groups: "B,30,Clinic,21 22",
+    services: "A,911,Help,yes,21\nB,911,Help,yes,30\nA,*1,X,no,feature:x\nB,*1,X,no,feature:x",
+    forwards: "A,21,busy,outside:21\nB,22,busy,21",
+    reserved: "800,999,",
+    earlier: earlier,
   )
-  approve(
-    input.networks,
-    input.reserved,
-    input.earlier,
-    proposal.words().map(word => Number.of(word) else panic("a number")),
-  )
+  approve_for(given, proposal)
 }
 
 test "each reference follows the line that it meant in its own village" {
@@ -65,24 +64,24 @@ test "neither number of a row that's retired, or whose line has left, is given o
 }
 
 test "a replacement stays clear of 911 and 112, though no village lists them" {
-  today = reading.read(samples.files(samples.phones("A:21 B:21"))).networks
+  given = samples.files(samples.phones("A:21 B:21"))
   near: Number = each("911", "91", "9", "9115", "112", "11", "1", "1125")
-  expect approve(today, [], [], ["21", near]) fails :handset_code
-  expect approve(today, [], [], ["21", "912"]) succeeds
+  expect approve_for(given, "21 {near}") fails :handset_code
+  expect approve_for(given, "21 912") succeeds
 }
 
 test "so does a number that's kept, unless it's an emergency code" {
   near: Number = each("91", "9", "9115", "11", "1", "1120")
-  with_phone = reading.read(samples.files(samples.phones("A:21 A:{near}"))).networks
-  expect approve(with_phone, [], [], ["21", near]) fails :handset_code
+  with_phone = samples.files(samples.phones("A:21 A:{near}"))
+  expect approve_for(with_phone, "21 {near}") fails :handset_code
 
-  with_code = reading.read(samples.files(samples.phones("A:21"), services: "A,{near},Help,yes,21"))
-  expect approve(with_code.networks, [], [], ["21", near]) succeeds
+  with_code = samples.files(samples.phones("A:21"), services: "A,{near},Help,yes,21")
+  expect approve_for(with_code, "21 {near}") succeeds
 }
 
 test "a handset command may be kept, but not given out" {
-  today = reading.read(samples.files("A,21,,,former", services: "A,*43#,X,no,feature:x")).networks
+  given = samples.files("A,21,,,former", services: "A,*43#,X,no,feature:x")
   command: Number = each("*21#", "##002#", "*#06#", "**61*5#")
-  expect approve(today, [], [], [command]) fails :handset_command
-  expect approve(today, [], [], ["*43#"]) succeeds
+  expect approve_for(given, command) fails :handset_command
+  expect approve_for(given, "*43#") succeeds
 }

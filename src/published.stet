@@ -50,7 +50,7 @@ fn entries_of(merged: Plan) -> List<Entry> {
   }
 
   // No number is forgotten, so what one plan may not give out, no later one may.
-  claim every was in merged.earlier {
+  claim every was in merged.earlier.entries {
     any entry in result {
       entry.old_number == was.old_number and entry.number == was.number
     }
@@ -73,7 +73,7 @@ fn entries_of(merged: Plan) -> List<Entry> {
     }
   })
 
-  unheld = merged.earlier.filter(entry => entry.held_line(merged.today) is none)
+  unheld = merged.earlier.entries.filter(entry => entry.held_line(merged.today) is none)
   retired = unheld.map(entry => Entry { ..entry, status: :retired })
   with_former_numbers(merged.today, active + retired)
 }
@@ -98,5 +98,7 @@ fn with_former_numbers(today: Networks, take entries: List<Entry>) -> List<Entry
 
 // Returns the earlier plan's active rows whose lines have left the input.
 pub fn newly_retired(merged: Plan) -> List<Entry> {
-  merged.earlier.filter(entry => entry.status == :active and entry.held_line(merged.today) is none)
+  merged.earlier.entries.filter(
+    entry => entry.status == :active and entry.held_line(merged.today) is none
+  )
 }

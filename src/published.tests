@@ -82,6 +82,6 @@ test "the file reads back as it was written, whatever is in a village's name" (p
 
   merged = merging.make_plan(files(subscribers))
   imported = exchange.import_table(merged)
-  expect reading.read(with_earlier(files(subscribers), record(merged), imported)).earlier
+  expect reading.read(with_earlier(files(subscribers), record(merged), imported)).earlier.entries
     == entries_of(merged)
 }

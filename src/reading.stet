@@ -1,8 +1,7 @@
 // Turns the input files into Networks, or says what's wrong with them.
-import ./earlier_plan { EarlierFiles }
+import ./earlier_plan { EarlierFiles, EarlierPlan }
 import ./networks { Feature, Kind, Line, Networks, Route, Target, When }
 import ./numbers { Number, Reserved }
-import ./published { Entry }
 import ./refusals { Problem, Source, refuse_any }
 import ./sheets { BadRow, Columns, Row }
 
@@ -12,7 +11,7 @@ pub data Lists { subscribers: Text, groups: Text, services: Text, forwards: Text
 // All that a run reads. There's an earlier plan only with --keep.
 pub data Files { lists: Lists, earlier: EarlierFiles? }
 
-pub data Input { networks: Networks, reserved: List<Reserved>, earlier: List<Entry> }
+pub data Input { networks: Networks, reserved: List<Reserved>, earlier: EarlierPlan }
 
 type Reader {
   networks: Networks = Networks(),

@@ -4,25 +4,19 @@
 // there's then just one thing to learn. The next best differs from the old number in one digit.
 import ./choosing { Choice }
 import ./moving { Holder }
-import ./networks { Networks }
-import ./numbers { Number, Reserved }
-import ./published { Entry }
+import ./numbers { Number }
+import ./reading { Input }
 import ./space { Space }
 
 // A longer prefix is harder to learn than one changed digit.
 const max_easy_prefix = 2
 
 // Returns a number for each of the lines, in their order.
-pub fn propose(
-  today: Networks,
-  reserved: [Reserved],
-  earlier: [Entry],
-  choices: [Choice],
-) -> List<Number> {
-  moving.Decision { settled, movers, space: left } =
-    moving.decide(today, reserved, earlier, choices)
+pub fn propose(input: Input, choices: [Choice]) -> List<Number> {
+  moving.Decision { settled, movers, space: left } = moving.decide(input, choices)
   var free = copy left
-  var proposal = List.filled_by(settled.size, at => settled[at] else today.lines[at].number)
+  var proposal =
+    List.filled_by(settled.size, at => settled[at] else input.networks.lines[at].number)
 
   followers = movers.count(mover => mover.has_choice)
   var waiting = assign_familiar(edit proposal, edit free, movers[..followers])

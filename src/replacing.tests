@@ -1,9 +1,10 @@
+import ./merging
 import ./reading { Files }
 import ./samples { files, phones }
 
 fn proposed(given: Files, choices: Str = "") -> Text {
   input = reading.read(given)
-  propose(input.networks, input.reserved, input.earlier, samples.choices(choices)).join(" ")
+  propose(input, samples.choices(choices)).join(" ")
 }
 
 test "each village gets one prefix, and the one with the most changes chooses first" {
@@ -217,6 +218,7 @@ test "where no digits are free, no line moves if a code fits behind the choice o
   // C may choose B's prefix, since it has a number there.
   earlier = "A,2,2,active\nB,21,421,active\nC,#,4#,active"
   given = files(phones("A:2 B:21 B:2# C:2* C:#"), reserved: reserved, earlier: earlier)
+  expect merging.make_plan(given, samples.choices("C=4")) succeeds
   expect proposed(given, "C=4") == "2 421 42# 42* 4#"
 
   alone = files(phones("A:2 B:21 B:2#"), reserved: reserved, earlier: "B,21,421,active")

@@ -4,23 +4,12 @@ import ./choosing { Choice }
 import ./plan { Plan }
 import ./published
 
-pub fn counts(merged: Plan) -> Text {
-  var rows: List<List<Text>> = [["Village", "Kept", "Changed"]]
-  for village, lines in merged.by_village() {
-    changed = lines.count(at => merged.is_changed(at))
-    rows.push([merged.today.villages[village].name, "{lines.size - changed}", "{changed}"])
-  }
-
-  unicode.format_table(rows, [:left, :right, :right])
-}
-
-// The table for a run that holds an earlier plan. Only new lines count as kept or changed.
-pub fn rerun_counts(merged: Plan) -> Text {
-  held = Set.of(merged.earlier.filter_map(entry => entry.held_line(merged.today)))
+// Only new lines count as kept or changed, and only a rerun has the other two columns.
+pub fn counts(merged: Plan, is_rerun: Bool) -> Text {
   retired = published.newly_retired(merged)
   var rows: List<List<Text>> = [["Village", "Held", "Kept", "Changed", "Retired"]]
   for village, lines in merged.by_village() {
-    new_lines = lines.filter(at => not held.has(at))
+    new_lines = lines.filter(at => merged.earlier.held[at] is none)
     changed = new_lines.count(at => merged.is_changed(at))
     rows.push([
       merged.today.villages[village].name,
@@ -29,6 +18,13 @@ pub fn rerun_counts(merged: Plan) -> Text {
       "{changed}",
       "{retired.count(entry => entry.village == village)}",
     ])
+  }
+
+  if not is_rerun {
+    rows = rows.map(row => {
+      [village, _, kept, changed, _] = row else panic("a row has five cells")
+      [village, kept, changed]
+    })
   }
 
   unicode.format_table(rows, [:left, :right, :right, :right, :right])
@@ -48,11 +44,8 @@ fn choice_warnings(merged: Plan, choices: [Choice]) -> List<Text> {
   chosen = choosing.by_village(merged.today, choices)
 
   // No choice applies to a held number, and only the first applies to a shared code.
-  var decided = Set<Text>(), found = List<Text>()
-  for entry in merged.earlier {
-    if entry.held_line(merged.today) is not none { decided.add(entry.number) }
-  }
-
+  var decided = Set.of(merged.earlier.held.filter_map(number => "{try number}"))
+  var found = List<Text>()
   for at, was in merged.today.lines {
     prefix = chosen[was.village] else continue
     now = merged.lines[at].number
