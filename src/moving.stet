@@ -6,23 +6,15 @@ import ./numbers { Number }
 import ./reading { Input }
 import ./refusals { Refusal }
 import ./space { Space }
+import ./turns { Turns }
 
 // The lines that will have one number between them. That's a single line, unless it's a code that
-// several villages share. The village and the kind are those of the first line. `prefixes` are
-// those that its villages have from an earlier plan, or with `has_choice`, those that they chose.
-pub data Holder {
-  number: Number,
-  kind: Kind,
-  village: Size,
-  lines: List<Size>,
-  prefixes: List<Text> = [],
-  has_choice: Bool = false,
-}
+// several villages share. The village and the kind are those of the first line.
+pub data Holder { number: Number, kind: Kind, village: Size, lines: List<Size> }
 
-// `settled` has the numbers that an earlier plan decides, and none for each other line. `space` has
-// room for the movers' replacements, if they take their turns in order. Those that have a choice
-// come first.
-pub data Decision { settled: List<Number?>, movers: List<Holder>, space: Space }
+// `settled` has the numbers that an earlier plan decides, and none for each other line. `free` has
+// room for the movers' replacements, if they take their turns in order.
+pub data Decision { settled: List<Number?>, turns: Turns, free: Space }
 
 // A contender's margin is how many more lines it keeps than the best choice among the numbers that
 // it begins, or 0. There's one for each contender, in their order.
@@ -32,7 +24,7 @@ pub fn decide(input: Input, choices: [Choice]) -> Decision {
   Input { networks: today, reserved, earlier } = input
   settled = earlier.held_or_shared(today)
   held = SortedSet.of(settled.filter_map(number => "{try number}"))
-  holders = holders_of(today, settled, earlier.held_prefixes)
+  holders = holders_of(today, settled)
   emergencies = holders.filter(holder => holder.kind == :emergency)
   emergency_codes = emergencies.map(holder => "{holder.number}").sorted()
   for at in 1..emergency_codes.size {
@@ -58,12 +50,10 @@ pub fn decide(input: Input, choices: [Choice]) -> Decision {
     kept = fit.keepers + copy emergencies
     kept_lines = Set.of(kept.map(holder => holder.lines[0]))
     movers = holders.filter(holder => not kept_lines.has(holder.lines[0]))
-    left = Space(reserved, old_numbers, kept.map(holder => "{holder.number}") + held.keys())
-    following = with_choices(today, choices, movers)
-    if has_room(left, following) { return Decision { settled, movers: following, space: left } }
-
-    // No number moves for the sake of a choice, so the held prefixes are tried too.
-    if has_room(left, movers) { return Decision { settled, movers, space: left } }
+    free = Space(reserved, old_numbers, kept.map(holder => "{holder.number}") + held.keys())
+    if turns.arrange(input, choices, movers, free) is some(arranged) {
+      return Decision { settled, turns: arranged, free }
+    }
 
     // The kept numbers fill the whole plan, so one has to go, and the replacements will begin with
     // it.
@@ -79,36 +69,8 @@ fn no_room(has_held_numbers: Bool) -> Refusal {
   Refusal("the {held}reserved ranges and emergency codes leave no room for replacement numbers")
 }
 
-fn has_room(left: Space, movers: [Holder]) -> Bool {
-  if left.free_prefixes(1) is not none { return true }
-  var trial = copy left
-  for mover in movers {
-    if trial.take_familiar(mover.number, mover.prefixes) is none { return false }
-  }
-
-  true
-}
-
-// Gives the movers their villages' choices in place of any held prefixes, and the first turns. Of
-// those the longer go first, since a short number could keep out many that it begins.
-fn with_choices(today: Networks, choices: [Choice], movers: [Holder]) -> List<Holder> {
-  chosen = choosing.by_village(today, choices)
-  var followers = List<Holder>(), others = List<Holder>()
-  for mover in movers {
-    prefixes = mover.lines.filter_map(at => "{try chosen[today.lines[at].village]}")
-    if mover.number[0].is_digit() and not prefixes.is_empty() {
-      followers.push(Holder { ..mover, prefixes, has_choice: true })
-    } else {
-      others.push(mover)
-    }
-  }
-
-  followers.sort_by(follower => -follower.number.size)
-  followers + others
-}
-
 // Leaves out the lines that are settled.
-fn holders_of(today: Networks, settled: [Number?], held_prefixes: [Text?]) -> List<Holder> {
+fn holders_of(today: Networks, settled: [Number?]) -> List<Holder> {
   var holders = List<Holder>(), by_number = Map<Text, List<Size>>()
   for at, line in today.lines {
     if settled[at] is not none { continue }
@@ -125,10 +87,6 @@ fn holders_of(today: Networks, settled: [Number?], held_prefixes: [Text?]) -> Li
         lines: [at],
       })
     }
-  }
-
-  for edit holder in holders {
-    holder.prefixes = holder.lines.filter_map(at => held_prefixes[today.lines[at].village])
   }
 
   holders

@@ -4,8 +4,9 @@ import ./samples { files, phones }
 // Returns the lines that have to change, as in "A:21 B:21".
 fn movers(given: Files) -> Text {
   input = reading.read(given)
-  decide(input, []).movers
-    .flat_map(holder => holder.lines)
+  decide(input, []).turns
+    .in_order()
+    .flat_map(turn => turn.mover.lines)
     .map(at => {
       line = input.networks.lines[at]
       "{input.networks.villages[line.village].name}:{line.number}"

@@ -14,6 +14,10 @@ pub fn is_all_digits(text: Str) -> Bool {
   not text.is_empty() and text.bytes.all(key => key.is_digit())
 }
 
+// Only such a number follows a village's chosen or held prefix. A code such as *100 wouldn't look
+// like a code there.
+pub fn begins_with_digit(number: Number) -> Bool { number[0].is_digit() }
+
 // An exchange that connects a call as soon as it sees a number can't have both of these.
 pub fn clash(a: Str, b: Str) -> Bool { a.starts_with(b) or b.starts_with(a) }
 

@@ -42,7 +42,7 @@ pub fn Space.vacate(edit self, keys: Str) {
 pub fn Space.set_aside(edit self, prefixes: [Number]) {
   size = @reserved.size
   @reserved.append(prefixes.map(prefix => Reserved { first: prefix, last: prefix, purpose: "" }))
-  if @free_prefixes(1) is none { @reserved.truncate(size) }
+  if not @has_free_digits() { @reserved.truncate(size) }
 }
 
 // Takes the number if it's free, and isn't a handset command.
@@ -68,10 +68,10 @@ pub fn Space.take_similar(edit self, number: Str) -> Text? {
   none
 }
 
-// Takes `number` behind one of the prefixes that people already know. A code such as *100 wouldn't
-// look like a code there, so it has a digit changed. Returns none if it needs a new prefix.
-pub fn Space.take_familiar(edit self, number: Str, prefixes: [Text]) -> Text? {
-  if not number[0].is_digit() { return @take_similar(number) }
+// Takes `number` behind one of the prefixes that people already know. A code such as *100 has a
+// digit changed. Returns none if it needs a new prefix.
+pub fn Space.take_familiar(edit self, number: Number, prefixes: [Text]) -> Text? {
+  if not numbers.begins_with_digit(number) { return @take_similar(number) }
   for prefix in prefixes {
     longer = "{prefix}{number}"
     if @take_exactly(longer) { return longer }
@@ -79,6 +79,8 @@ pub fn Space.take_familiar(edit self, number: Str, prefixes: [Text]) -> Text? {
 
   none
 }
+
+pub fn Space.has_free_digits(self) -> Bool { @free_prefixes(1) is not none }
 
 // Returns `count` free prefixes, best first, of which none begins another. The longest is as short
 // as it can be. There's room for any number of them, or else for none.

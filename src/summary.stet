@@ -1,6 +1,7 @@
 // What the person who runs the command is told about the plan.
 import unicode
 import ./choosing { Choice }
+import ./numbers
 import ./plan { Plan }
 import ./published
 
@@ -49,7 +50,7 @@ fn choice_warnings(merged: Plan, choices: [Choice]) -> List<Text> {
   for at, was in merged.today.lines {
     prefix = chosen[was.village] else continue
     now = merged.lines[at].number
-    if now == was.number or not was.number[0].is_digit() { continue }
+    if now == was.number or not numbers.begins_with_digit(was.number) { continue }
     if decided.add(now) and now != "{prefix}{was.number}" {
       village = merged.today.villages[was.village].name
       found.push("{village}'s {was.number} can't go behind {prefix}, and becomes {now}")
