@@ -2,6 +2,7 @@
 import ./choosing { Choice }
 import ./directories
 import ./exchange
+import ./moving
 import ./plan { Plan }
 import ./published
 import ./reading { Files }
@@ -32,6 +33,7 @@ pub fn make_plan(files: Files, choices: [Choice] = []) -> Plan {
   choosing.check_villages(input.networks, choices)
   input.earlier.check_can_hold(input.networks, input.reserved)
   choosing.check_held_prefixes(input.networks, input.earlier, choices)
+  moving.check_emergency_codes(input.networks)
 
   proposal = replacing.propose(input, choices)
   plan.approve(input.networks, input.reserved, input.earlier, proposal) catch broken {

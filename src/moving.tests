@@ -4,6 +4,7 @@ import ./samples { files, phones }
 // Returns the lines that have to change, as in "A:21 B:21".
 fn movers(given: Files) -> Text {
   input = reading.read(given)
+  check_emergency_codes(input.networks)
   decide(input, []).turns
     .in_order()
     .flat_map(turn => turn.mover.lines)

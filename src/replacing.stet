@@ -17,8 +17,8 @@ type Draft { proposal: List<Number>, free: Space }
 
 // Returns a number for each of the lines, in their order.
 pub fn propose(input: Input, choices: [Choice]) -> List<Number> {
-  Decision { settled, turns, free } = moving.decide(input, choices)
-  proposal = List.filled_by(settled.size, at => settled[at] else input.networks.lines[at].number)
+  Decision { fixed, turns, free } = moving.decide(input, choices)
+  proposal = List.filled_by(fixed.size, at => fixed[at] else input.networks.lines[at].number)
   var draft = Draft { proposal, free }
 
   var waiting = draft.assign_familiar(turns.followers)
