@@ -98,7 +98,7 @@ test "each number that a new range takes is named, unless it's an emergency code
   ]
 }
 
-test "so is each that a new emergency code equals, begins or begins with" {
+test "each held number that a new emergency code equals, begins or begins with is named" {
   given = files(
     phones("A:21 A:22 A:5 A:30 B:20"),
     services: "B,42,Help,yes,20\nB,55,Help,yes,20\nB,30,Help,yes,20",
@@ -124,7 +124,7 @@ test "a code can't become an emergency code once it has moved, or stop being one
   ]
 }
 
-test "whoever holds the number that such a code has to go back to is named too" {
+test "whoever holds the number that a new emergency code has to go back to is named" {
   given = files(
     phones("A:66 B:21"),
     services: "B,66,Help,yes,21",
@@ -148,7 +148,7 @@ test "a shared code is held only while it's the same for all" {
   ]
 }
 
-test "rows that were edited by hand are held to the same rules" {
+test "rows that were edited by hand can't hold numbers that clash, or a handset command" {
   given = files(
     phones("A:21 A:22 A:23 A:24"),
     services: "A,*11#,X,no,21\nA,*43#,X,no,21",

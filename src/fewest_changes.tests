@@ -1,5 +1,5 @@
-// Compares how many lines keep their number with the most that could, by trying every choice. The
-// search uses none of the program's own rules.
+// Compares how many lines keep their number with the most that could, by trying every selection.
+// The search uses none of the program's own rules.
 import ./merging
 import ./plan { Plan }
 import ./published
@@ -161,7 +161,7 @@ test "no other plan would keep more of any set of nested phone numbers" {
 }
 
 // Some of the entries are published first, and the others are then added.
-test "nor would one that holds the same numbers" (
+test "no other plan that holds the same numbers would keep more" (
   picks: Picks,
   is_full: Bool,
   split: u8,
@@ -204,7 +204,7 @@ test "nor would one that holds the same numbers" (
 }
 
 // Moving the shared code makes no room by itself, since the longer numbers then fill its place.
-test "nor would one where a code that many villages share competes with all that it begins" {
+test "the most numbers are kept where a widely shared code competes with all that it begins" {
   (room, code, other) =
     each((Room.two_digits, "2", "3"), (Room.around_911, "2", "91"), (Room.around_911, "91", "2"))
   sharers = each(1, 2)

@@ -63,9 +63,9 @@ fn World.former_numbers(self) -> List<Text> { @former.map(((_, number)) => numbe
 // Returns the first row of each line. No two lines have the same name.
 fn World.lines(self) -> List<Row> { @rows.group_by(row => row.name).map((_, rows) => rows[0]) }
 
-fn World.choose(self, village: Village, choice: u8) -> Text {
+fn World.pick_number(self, village: Village, pick: u8) -> Text {
   all = @numbers_in(village)
-  all[Int(choice) % all.size]
+  all[Int(pick) % all.size]
 }
 
 // Adds nothing if the village already has the number.
@@ -110,14 +110,19 @@ fn build(steps: [Step]) -> World {
         world.files.lists.subscribers.add("{v.name},{pool[n]},,,former\n")
         world.former.push((v, pool[n]))
       }
-      :group(v, n, x, y) => world.add(v, pool[n], "group", [world.choose(v, x), world.choose(v, y)])
-      :short_code(v, n, to) => world.add(v, pool[n], "service", [world.choose(v, to)])
+      :group(v, n, x, y) =>
+        world.add(v, pool[n], "group", [world.pick_number(v, x), world.pick_number(v, y)])
+      :short_code(v, n, to) => world.add(v, pool[n], "service", [world.pick_number(v, to)])
       :feature(v, n, which) => world.add(v, pool[n], "service", ["feature:{which}"])
-      :emergency(v, is_national, to) =>
-        world.add(v, if is_national { "911" } else { "66" }, "emergency", [world.choose(v, to)])
+      :emergency(v, is_national, to) => world.add(
+        v,
+        if is_national { "911" } else { "66" },
+        "emergency",
+        [world.pick_number(v, to)],
+      )
       :forward(v, from, is_busy, to) => {
         when = if is_busy { "busy" } else { "always" }
-        world.add_forward(v, world.choose(v, from), when, world.choose(v, to))
+        world.add_forward(v, world.pick_number(v, from), when, world.pick_number(v, to))
       }
       :reserve(range) => world.reserve(ranges[Int(range) % ranges.size])
     }
@@ -571,7 +576,7 @@ test "plan after plan holds its numbers, or names just those that it can't" (cha
   expect_history_held(changes)
 }
 
-test "so does one where villages choose prefixes, which are followed wherever they're free" (
+test "plan after plan follows the villages' choices wherever they're free, and holds its numbers" (
   changes: Changes,
   votes: Votes,
 ) {
@@ -580,7 +585,7 @@ test "so does one where villages choose prefixes, which are followed wherever th
 
 type Edits = List<(Village, Pick, Pick, Bool, Bool)> where it.size <= 20
 
-test "so does one that starts from any rows that were typed by hand" (
+test "plan after plan holds its numbers, starting from any rows that were typed by hand" (
   changes: Changes,
   edits: Edits,
 ) {

@@ -17,7 +17,7 @@ pub data Holder { number: Number, kind: Kind, village: Size, lines: List<Size> }
 // `free` has room for the movers' replacements, if they take their turns in order.
 pub data Decision { fixed: List<Number?>, turns: Turns, free: Space }
 
-// A contender's margin is how many more lines it keeps than the best choice among the numbers that
+// A contender's margin is how many more lines it keeps than the best selection of the numbers that
 // it begins, or 0. There's one for each contender, in their order.
 data Fit { keepers: List<Holder>, margins: List<Int> }
 
@@ -124,7 +124,7 @@ fn contenders_among(
   contenders
 }
 
-// Each number competes with the best choice among those that it begins, and wins a tie. They come
+// Each number competes with the best selection of those that it begins, and wins a tie. They come
 // right after it in order, so going backward leaves them at the end of `keepers`.
 fn most_that_fit(contenders: [Holder]) -> Fit {
   var keepers = List<Holder>(), margins = List.filled(contenders.size, 0)

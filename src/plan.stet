@@ -149,7 +149,7 @@ fn none_begins_another(proposal: [Number]) -> Bool {
 
   var all = Set<List<u8>>()
   for number in proposal { all.add(number.bytes) }
-  proposal.all(number => not begins_with_any(number.bytes[..number.size - 1], all))
+  proposal.all(number => not has_beginning_in(number.bytes[..number.size - 1], all))
 }
 
 fn keeps_held_numbers(today: Networks, earlier: [Entry], proposal: [Number]) -> Bool {
@@ -169,7 +169,7 @@ fn replacements_are_new(today: Networks, earlier: [Entry], proposal: [Number]) -
     }
   }
 
-  held = numbers_held(today, earlier)
+  held = set_of_held_numbers(today, earlier)
   var replacements = Set<List<u8>>()
   for at, number in proposal {
     invariant every done in 0..at {
@@ -181,15 +181,15 @@ fn replacements_are_new(today: Networks, earlier: [Entry], proposal: [Number]) -
     if number != today.lines[at].number and not held.has(number) { replacements.add(number.bytes) }
   }
 
-  today.lines.all(line => not begins_with_any(line.number.bytes, replacements))
-    and today.former_numbers.all(former => not begins_with_any(former.number.bytes, replacements))
+  today.lines.all(line => not has_beginning_in(line.number.bytes, replacements))
+    and today.former_numbers.all(former => not has_beginning_in(former.number.bytes, replacements))
     and earlier.all(entry => {
-      not begins_with_any(entry.number.bytes, replacements)
-        and not begins_with_any(entry.old_number.bytes, replacements)
+      not has_beginning_in(entry.number.bytes, replacements)
+        and not has_beginning_in(entry.old_number.bytes, replacements)
     })
 }
 
-fn numbers_held(today: Networks, earlier: [Entry]) -> Set<Text> {
+fn set_of_held_numbers(today: Networks, earlier: [Entry]) -> Set<Text> {
   claim every number in result { rules.is_held(today.lines, earlier, number) }
 
   var held = Set<Text>()
@@ -202,7 +202,7 @@ fn numbers_held(today: Networks, earlier: [Entry]) -> Set<Text> {
   held
 }
 
-fn begins_with_any(keys: [u8], beginnings: Set<List<u8>>) -> Bool {
+fn has_beginning_in(keys: [u8], beginnings: Set<List<u8>>) -> Bool {
   claim result or every start in beginnings { not begins(start, keys) }
 
   for size in 0..keys.size + 1 {

@@ -70,7 +70,7 @@ test "a replacement stays clear of 911 and 112, though no village lists them" {
   expect approve_for(given, "21 912") succeeds
 }
 
-test "so does a number that's kept, unless it's an emergency code" {
+test "a number that's kept stays clear of 911 and 112, unless it's an emergency code" {
   near: Number = each("91", "9", "9115", "11", "1", "1120")
   with_phone = samples.files(samples.phones("A:21 A:{near}"))
   expect approve_for(with_phone, "21 {near}") fails :handset_code

@@ -46,7 +46,7 @@ test "no phone moves to make room for a code that needs none" {
     == "2 3 *1 *2"
 }
 
-test "one does if the codes run out" {
+test "a phone moves to make room if the star codes run out" {
   services = "A,*1,Store,no,2\nB,*1,Taxi,no,3\nC,*1,Mill,no,outside:1"
   subscribers = phones("A:2 B:3") + "C,2,,,former"
   expect proposed(files(subscribers, services: services, reserved: "0,1,\n4,9,\n*3,*9,\n*0,*0,"))
@@ -81,7 +81,7 @@ test "a new code takes the number of a held one that it shares with" {
   }
 }
 
-test "one that does something else, or had the held number, doesn't" {
+test "a new code doesn't share a held one if it does something else, or has another old number" {
   services = "A,*1,X,no,feature:x\nB,*1,Y,no,feature:y\nB,*2,X,no,feature:x"
   expect proposed(files(phones("A:21 B:22"), services: services, earlier: "A,*1,*2,active"))
     == "21 22 *2 *1 *3"
@@ -98,7 +98,7 @@ test "a new line goes behind its village's prefix, before any other prefix is ch
     == "42421 421 422"
 }
 
-test "it doesn't if the result is reserved, taken or was ever somebody's" {
+test "a held prefix is passed over if the result is reserved, taken or was ever somebody's" {
   subscribers = phones("A:22 B:21 B:22")
   earlier = "B,21,421,active\n"
   for given in [
@@ -113,7 +113,7 @@ test "it doesn't if the result is reserved, taken or was ever somebody's" {
   expect proposed(files(phones("A:22 B:21 B:22 B:225"), earlier: earlier)) == "22 421 422 3225"
 }
 
-test "a star code still changes a digit, and a shared code finds a village with a prefix" {
+test "a star code ignores a held prefix, and a shared code finds a village that has one" {
   services = "A,*1,X,no,22\nB,*1,Y,no,21\nA,80,Z,no,feature:z\nB,80,Z,no,feature:z"
   given =
     files(phones("A:22 B:21"), services: services, reserved: "8,8,", earlier: "B,21,421,active")
@@ -147,15 +147,15 @@ test "a code becomes the first that's a digit away and isn't a handset command" 
   for size in 2..=3 {
     for value in 0..10.pow(size) {
       digits = value.zero_pad(size)
-      var choices = List.filled_by(9, step => "{(digits[0] - '0' + step + 1) % 10}{digits[1..]}")
+      var candidates = List.filled_by(9, step => "{(digits[0] - '0' + step + 1) % 10}{digits[1..]}")
       if start is not "#*" | "***" and end != "" {
-        choices.retain(choice => not command_numbers.words().has(choice))
+        candidates.retain(candidate => not command_numbers.words().has(candidate))
       }
 
       code = "{start}{digits}{end}"
       services = "A,{code},Store,no,21\nB,{code},Taxi,no,22"
       expect proposed(files(phones("A:21 B:22"), services: services))
-        == "21 22 {code} {start}{choices[0]}{end}"
+        == "21 22 {code} {start}{candidates[0]}{end}"
     }
   }
 }
@@ -232,7 +232,7 @@ test "a choice is set aside, though none of its village's numbers move" {
   expect proposed(given, "A=3 C=4") == "21 22 521 522 421"
 }
 
-test "nor does another village get there by a held prefix, or by changing a digit" {
+test "no other village gets behind a choice by a held prefix, or by changing a digit" {
   held = files(phones("A:22 B:21 B:22"), earlier: "B,21,421,active")
   expect proposed(held, "A=42") == "22 421 322"
   expect proposed(held, "A=45") == "22 421 422"
@@ -247,7 +247,7 @@ test "nor does another village get there by a held prefix, or by changing a digi
   expect proposed(crowded, "A=212") == "2101 2102"
 }
 
-test "it does if there's no other room, so that no more numbers change" {
+test "another village gets behind a choice if there's no other room, so no more numbers change" {
   given = files(phones("A:2 B:2 C:2"), reserved: "0,1,\n4,9,")
   expect proposed(given, "A=3") == proposed(given)
   expect proposed(given, "B=3") == "2 32 332"

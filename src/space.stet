@@ -46,7 +46,7 @@ pub fn Space.set_aside(edit self, prefixes: [Number]) {
 }
 
 // Takes the number if it's free, and isn't a handset command.
-pub fn Space.take_exactly(edit self, keys: Str) -> Bool {
+fn Space.take_exactly(edit self, keys: Str) -> Bool {
   if not @is_free(keys) or numbers.is_handset_command(keys) { return false }
   @occupy(keys)
   true
@@ -117,7 +117,7 @@ fn Space.prefixes_among(self, roots: [Text], count: Size) -> List<Text>? {
 }
 
 fn Space.is_dead_end(self, digits: Str) -> Bool {
-  begins_with_any(digits, @taken) or @reserved.any(range => range.covers(digits))
+  begins_with_closest(digits, @taken) or @reserved.any(range => range.covers(digits))
 }
 
 fn extensions(digits: Str) -> List<Text> { List.filled_by(10, digit => "{digits}{digit}") }
@@ -136,15 +136,16 @@ pub fn has_gap_under(number: Str, among: SortedSet<Text>) -> Bool {
 
 // None of the numbers may begin another.
 pub fn clashes_with_any(keys: Str, among: SortedSet<Text>) -> Bool {
-  begins_any(keys, among) or begins_with_any(keys, among)
+  begins_any(keys, among) or begins_with_closest(keys, among)
 }
 
 // Returns true if `keys` equals or begins one of the numbers.
-pub fn begins_any(keys: Str, among: SortedSet<Text>) -> Bool {
+fn begins_any(keys: Str, among: SortedSet<Text>) -> Bool {
   among.iter().at_least(keys).first() is some(next) and next.starts_with(keys)
 }
 
-// Looking at the closest number is enough, as long as none of them begins another.
-fn begins_with_any(keys: Str, among: SortedSet<Text>) -> Bool {
+// Returns true if `keys` begins with the closest number that isn't above it. If none of the numbers
+// begins another, no other could begin `keys`.
+fn begins_with_closest(keys: Str, among: SortedSet<Text>) -> Bool {
   among.iter().at_most(keys).descending().first() is some(before) and keys.starts_with(before)
 }
