@@ -3,41 +3,14 @@ import csv
 import server/scenarios {
   CommandResult, check_all_or_nothing, check_concurrent, read_file, run_command, write_file,
 }
-import ./samples { files, phones }
-
-const example = embed "../example/"
-
-fn with_tool(scene: fn()) {
-  scenarios.run(main, autostart: false, () => {
-    for (name, contents) in example { write_file("in/{name}", contents) }
-    scene()
-  })
+import ./command/harness {
+  added, changes, expect_refusal, no_emergency, recorded, saved_files, with_example, with_input,
+  write_input,
 }
-
-fn write_input(given: reading.Files) {
-  write_file("in/subscribers.csv", given.lists.subscribers)
-  write_file("in/groups.csv", given.lists.groups)
-  write_file("in/services.csv", given.lists.services)
-  write_file("in/forwards.csv", given.lists.forwards)
-  write_file("in/reserved.csv", given.lists.reserved)
-  if given.earlier is some(earlier) { write_file("before/numbers.csv", earlier.numbers_csv) }
-}
-
-fn with_input(given: reading.Files, scene: fn()) {
-  scenarios.run(main, autostart: false, () => {
-    write_input(given)
-    scene()
-  })
-}
-
-// Returns the rows of the import whose number has changed, as in "Yaviche 2101 42101".
-fn changes() -> List<Text> {
-  saved = read_file("out/exchange.csv") else panic("the import was saved")
-  csv.rows(saved, ',')[1..].filter(row => row[0] != row[4]).map(row => "{row[1]} {row[4]} {row[0]}")
-}
+import ./samples { files, phones, rival_phones, valley, valley_phones }
 
 test "the example is merged" with scenarios {
-  with_tool(() => {
+  with_example(() => {
     expect run_command("in out") == CommandResult {
       stdout: """
         Village  Kept  Changed
@@ -57,14 +30,14 @@ test "the example is merged" with scenarios {
 }
 
 test "a plan with no emergency code gets a warning" with scenarios {
-  with_tool(() => {
+  with_example(() => {
     write_file("in/services.csv", "village,code,name,emergency,to\n")
     expect run_command("in out").stderr == "oneplan: warning: no village has an emergency code\n"
   })
 }
 
 test "the pages are in Spanish, unless English is asked for" with scenarios {
-  with_tool(() => {
+  with_example(() => {
     expect run_command("in es").exit_code == 0 and run_command("in en --language en").exit_code == 0
     expect scenarios.holds(read_file("es/shortcuts.txt"), "Llama a Clínica (Talea)")
     expect scenarios.holds(read_file("en/shortcuts.txt"), "Calls Clínica (Talea)")
@@ -74,32 +47,27 @@ test "the pages are in Spanish, unless English is asked for" with scenarios {
 }
 
 test "input that's refused exits with 1, and nothing is written" with scenarios {
-  with_tool(() => {
+  with_example(() => {
     write_file("in/reserved.csv", "first,last,purpose\n0,9,Everything\n")
-    expect run_command("in out") == CommandResult {
-      exit_code: 1,
-      stderr: "oneplan: the reserved ranges and emergency codes leave no room for replacement numbers\n",
-    }
+    expect_refusal(
+      "",
+      "oneplan: the reserved ranges and emergency codes leave no room for replacement numbers",
+    )
 
     write_file("in/subscribers.csv", "village,number,name,sim\nTalea,,Rosa,3\n")
-    expect run_command("in out")
-      == CommandResult { exit_code: 1, stderr: "subscribers.csv:2: the number column is empty\n" }
-    expect read_file("out/exchange.csv") is none
+    expect_refusal("", "subscribers.csv:2: the number column is empty")
   })
 }
 
 test "a missing file exits with 2, so that its rules aren't quietly dropped" with scenarios {
-  with_tool(() => {
+  with_example(() => {
     scenarios.remove_file("in/forwards.csv")
-    expect run_command("in out") == CommandResult {
-      exit_code: 2,
-      stderr: "oneplan: \"in/forwards.csv\": no such file or folder\n",
-    }
+    expect_refusal("", "oneplan: \"in/forwards.csv\": no such file or folder", exit_code: 2)
   })
 }
 
 test "a folder that has files in it is never replaced" with scenarios {
-  with_tool(() => {
+  with_example(() => {
     write_file("out/exchange.csv", "earlier")
     expect run_command("in out") == CommandResult {
       exit_code: 3,
@@ -112,11 +80,11 @@ test "a folder that has files in it is never replaced" with scenarios {
 }
 
 test "whatever fails, there's a whole plan or none" with scenarios {
-  with_tool(() => check_all_or_nothing("in out"))
+  with_example(() => check_all_or_nothing("in out"))
 }
 
 test "two runs at once act as if one ran after the other" with scenarios {
-  with_tool(() => check_concurrent("in out", "in out"))
+  with_example(() => check_concurrent("in out", "in out"))
 }
 
 test "a code isn't replaced by the handset's command for call forwarding" with scenarios {
@@ -164,10 +132,10 @@ test "there's no room if all that's left is a handset command" with scenarios {
     reserved: "0,9,Exterior\n*0,*0,Central\n*10,*10,Central\n*12,*19,Central\n*3,*9,Central",
   )
   with_input(given, () => {
-    expect run_command("in out") == CommandResult {
-      exit_code: 1,
-      stderr: "oneplan: the reserved ranges and emergency codes leave no room for replacement numbers\n",
-    }
+    expect_refusal(
+      "",
+      "oneplan: the reserved ranges and emergency codes leave no room for replacement numbers",
+    )
   })
 }
 
@@ -224,11 +192,6 @@ test "a group and a service code make way for 911 and 112, but no emergency code
   })
 }
 
-// Returns each file in the folder with its text, in the order of their names.
-fn saved_files(folder: Path = "out") -> List<(Text, Text)> {
-  io.list_names(folder).map(name => ("{name}", io.read_text("{folder}/{name}")))
-}
-
 fn by_name(documents: [Document]) -> List<(Text, Text)> {
   documents.map(document => (document.name, document.text)).sorted()
 }
@@ -275,34 +238,10 @@ test "any documents are saved just as they are" (texts: List<(Text, u16)>) with 
   })
 }
 
-const first_phones = "Talea:2101 Talea:2102 Yaviche:2101 Yaviche:2102 Yaviche:2150 Tabaá:2101"
-
-const first_services = """
-  Talea,911,Emergencias,yes,2101
-  Yaviche,911,Emergencias,yes,2150
-  Tabaá,911,Emergencias,yes,2101
-  Talea,*100,Saldo,no,feature:balance
-  Yaviche,*100,Saldo,no,feature:balance
-
-  """
-
-fn first_lists() -> reading.Files {
-  files(phones(first_phones), services: first_services, forwards: "Yaviche,2150,busy,2101")
-}
-
-// Returns the rows of a plan's numbers.csv.
-fn recorded(plan: Str) -> List<Text> {
-  saved = read_file("{plan}/numbers.csv") else panic("the plan was saved")
-  saved.lines()[1..].map(line => "{line}")
-}
-
-// Returns those that aren't in the plan before it.
-fn added(before: Str, plan: Str) -> List<Text> {
-  recorded(plan).filter(row => not recorded(before).has(row))
-}
+const shared_code = "Talea,*100,Saldo,no,feature:balance\nYaviche,*100,Saldo,no,feature:balance\n"
 
 test "a plan is held as subscribers come and go, and a village joins" with scenarios {
-  with_input(first_lists(), () => {
+  with_input(valley(services: shared_code), () => {
     expect run_command("in plan1") == CommandResult {
       stdout: """
         Village  Kept  Changed
@@ -322,9 +261,8 @@ test "a plan is held as subscribers come and go, and a village joins" with scena
       ]
 
     // Tabaá now has the most changes, but doesn't get Yaviche's prefix.
-    var list = "{first_phones} Tabaá:2102 Tabaá:2150 Tabaá:2203", given = first_lists()
-    given.lists.subscribers = files(phones(list)).lists.subscribers
-    write_input(given)
+    var list = "{valley_phones} Tabaá:2102 Tabaá:2150 Tabaá:2203"
+    write_input(valley(list, services: shared_code))
     expect run_command("in plan2 --keep plan1") == CommandResult {
       stdout: """
         Village  Held  Kept  Changed  Retired
@@ -340,12 +278,10 @@ test "a plan is held as subscribers come and go, and a village joins" with scena
 
     // Lachixila joins with Oswaldo's new number, and Inés leaves.
     list = "Lachixila:32101 Lachixila:210 Lachixila:2300 " + list.replace("Yaviche:2102", "")
-    given.lists.subscribers = files(phones(list)).lists.subscribers
-    given.lists.groups.add("Lachixila,2203,Clínica,32101 2300")
-    given.lists.services.add(
-      "Lachixila,911,Emergencias,yes,2203\nLachixila,*100,Saldo,no,feature:balance"
-    )
-    write_input(given)
+    groups = "Lachixila,2203,Clínica,32101 2300"
+    services =
+      shared_code + "Lachixila,911,Emergencias,yes,2203\nLachixila,*100,Saldo,no,feature:balance"
+    write_input(valley(list, groups, services))
     expect run_command("in plan3 --keep plan2") == CommandResult {
       stdout: """
         Village    Held  Kept  Changed  Retired
@@ -373,8 +309,8 @@ test "a plan is held as subscribers come and go, and a village joins" with scena
     )
 
     // Somebody else gets her old number, but not the one that was published.
-    given.lists.subscribers = files(phones("{list} Yaviche:2102")).lists.subscribers
-    write_input(given)
+    list += " Yaviche:2102"
+    write_input(valley(list, groups, services))
     expect run_command("in plan4 --keep plan3") == CommandResult {
       stdout: """
         Village    Held  Kept  Changed  Retired
@@ -389,18 +325,14 @@ test "a plan is held as subscribers come and go, and a village joins" with scena
     expect added("plan3", "plan4") == ["Yaviche,2102,62102,active"]
     expect recorded("plan4").has("Yaviche,2102,32102,retired")
 
-    given.lists.reserved.add("6,6,Radio")
-    write_input(given)
-    expect run_command("in plan5 --keep plan4") == CommandResult {
-      exit_code: 1,
-      stderr: """
+    write_input(valley(list, groups, services, reserved: "6,6,Radio"))
+    expect_refusal(
+      "--keep plan4",
+      """
         oneplan: Yaviche's 2102 can't keep 62102: it clashes with a reserved range
         oneplan: to let a line move, mark its row retired in numbers.csv
-
         """,
-    }
-
-    expect not io.exists("plan5")
+    )
 
     marked = io.read_text("plan4/numbers.csv").replace("62102,active", "62102,retired")
     write_file("plan4/numbers.csv", marked)
@@ -410,37 +342,26 @@ test "a plan is held as subscribers come and go, and a village joins" with scena
 }
 
 test "a plan isn't held if a shared code now differs, or a village has gone" with scenarios {
-  with_input(first_lists(), () => {
+  with_input(valley(services: shared_code), () => {
     expect run_command("in plan1").exit_code == 0
 
-    var given = first_lists()
-    given.lists.services = given.lists.services.replace(
-      "Yaviche,*100,Saldo,no,feature:balance",
-      "Yaviche,*100,Saldo,no,2150",
-    )
-    write_input(given)
-    expect run_command("in out --keep plan1") == CommandResult {
-      exit_code: 1,
-      stderr: """
+    write_input(valley(services: "Talea,*100,Saldo,no,feature:balance\nYaviche,*100,Saldo,no,2150"))
+    expect_refusal(
+      "--keep plan1",
+      """
         oneplan: Talea's *100 can't keep *100: it would be shared by lines that aren't the same
         oneplan: Yaviche's *100 can't keep *100: it would be shared by lines that aren't the same
         oneplan: to let a line move, mark its row retired in numbers.csv
-
         """,
-    }
-
-    write_input(
-      files(
-        phones(first_phones.replace("Tabaá:2101", "")),
-        services: first_services.replace("Tabaá,911,Emergencias,yes,2101\n", ""),
-      )
     )
-    expect run_command("in out --keep plan1") == CommandResult {
-      exit_code: 1,
-      stderr: "numbers.csv:7: Tabaá has active rows, but isn't in subscribers.csv\n",
-    }
 
-    expect not io.exists("out")
+    var fewer = valley(valley_phones.replace("Tabaá:2101", ""), services: shared_code)
+    fewer.lists.services = fewer.lists.services.replace("Tabaá,911,Emergencias,yes,2101\n", "")
+    write_input(fewer)
+    expect_refusal(
+      "--keep plan1",
+      "numbers.csv:7: Tabaá has active rows, but isn't in subscribers.csv",
+    )
   })
 }
 
@@ -486,7 +407,7 @@ test "a held number stays though its old one is free, and a joining village shar
 
 test "a rerun on the same input writes the same files, and leaves the held plan alone"
     with scenarios {
-  with_tool(() => {
+  with_example(() => {
     expect run_command("in before").exit_code == 0
     first = saved_files("before")
     expect run_command("in out --keep before").exit_code == 0
@@ -496,46 +417,30 @@ test "a rerun on the same input writes the same files, and leaves the held plan 
 }
 
 test "a plan with no numbers.csv exits with 2, and isn't taken for an empty one" with scenarios {
-  with_tool(() => {
+  with_example(() => {
     write_file("before/exchange.csv", "from an older version")
-    expect run_command("in out --keep before") == CommandResult {
+    expect_refusal(
+      "--keep before",
+      "oneplan: \"before/numbers.csv\": no such file or folder",
       exit_code: 2,
-      stderr: "oneplan: \"before/numbers.csv\": no such file or folder\n",
-    }
+    )
   })
 }
 
 test "whatever fails in a rerun, there's a whole plan or none" with scenarios {
   set_time_limit(120s)
-  with_tool(() => {
+  with_example(() => {
     expect run_command("in before").exit_code == 0
     check_all_or_nothing("in out --keep before")
   })
 }
 
-const voting_phones =
-  "Talea:2101 Talea:2102 Talea:2103 Yaviche:2101 Yaviche:2102 Yaviche:2150 Tabaá:2101"
-
-const voting_emergencies = """
-  Talea,911,Emergencias,yes,2101
-  Yaviche,911,Emergencias,yes,2150
-  Tabaá,911,Emergencias,yes,2101
-
-  """
-
-fn voting_lists(list: Str = voting_phones, more_services: Str = "") -> reading.Files {
-  files(
-    phones(list),
-    groups: "Talea,200,Clínica,2103\nYaviche,200,Casa de salud,2101 2150",
-    services: "{voting_emergencies}Talea,*20,Tienda,no,2102\nYaviche,*20,Agencia,no,2150\n"
-      + more_services,
-    forwards: "Yaviche,2150,busy,2101",
-  )
-}
-
 test "villages choose their prefixes, which later plans know only by the held numbers"
     with scenarios {
-  with_input(voting_lists(), () => {
+  groups = "Talea,200,Clínica,2103\nYaviche,200,Casa de salud,2101 2150"
+  services = "Talea,*20,Tienda,no,2102\nYaviche,*20,Agencia,no,2150\n"
+  first = "{valley_phones} Talea:2103"
+  with_input(valley(first, groups, services), () => {
     expect run_command("in out --prefix Yaviche=7") == CommandResult {
       stdout: """
         Village  Kept  Changed
@@ -555,8 +460,8 @@ test "villages choose their prefixes, which later plans know only by the held nu
     ]
     expect scenarios.holds(read_file("out/directory-yaviche.txt"), "se marca 7 y luego")
 
-    list = voting_phones.replace("Yaviche:2102", "") + " Yaviche:2103"
-    write_input(voting_lists(list))
+    list = first.replace("Yaviche:2102", "") + " Yaviche:2103"
+    write_input(valley(list, groups, services))
     expect run_command("in plan2 --keep out") == CommandResult {
       stdout: """
         Village  Held  Kept  Changed  Retired
@@ -572,7 +477,7 @@ test "villages choose their prefixes, which later plans know only by the held nu
 
     joined = "{list} Lachixila:2101 Lachixila:2300"
     emergency = "Lachixila,911,Emergencias,yes,2101"
-    write_input(voting_lists("{joined} Tabaá:2102", emergency))
+    write_input(valley("{joined} Tabaá:2102", groups, services + emergency))
     expect run_command("in plan3 --keep plan2 --prefix TABAA=55 --prefix Lachixila=6")
       == CommandResult {
         stdout: """
@@ -592,7 +497,7 @@ test "villages choose their prefixes, which later plans know only by the held nu
       "Lachixila,911,911,active",
     ]
 
-    write_input(voting_lists(joined, emergency))
+    write_input(valley(joined, groups, services + emergency))
     expect run_command("in plan4 --keep plan3") == CommandResult {
       stdout: """
         Village    Held  Kept  Changed  Retired
@@ -609,11 +514,9 @@ test "villages choose their prefixes, which later plans know only by the held nu
 
 test "a choice that isn't needed is set aside, and a shared code follows one that's made"
     with scenarios {
-  given = files(
-    phones(voting_phones),
-    services: voting_emergencies
-      + "Yaviche,150,Saldo,no,feature:balance\nTabaá,150,Saldo,no,feature:balance",
-    forwards: "Yaviche,2150,busy,2101",
+  given = valley(
+    "{valley_phones} Talea:2103",
+    services: "Yaviche,150,Saldo,no,feature:balance\nTabaá,150,Saldo,no,feature:balance",
     reserved: "150,159,Operador",
   )
   with_input(given, () => {
@@ -633,18 +536,16 @@ test "a choice that isn't needed is set aside, and a shared code follows one tha
 }
 
 test "a choice by a village that isn't listed exits with 1, and nothing is written" with scenarios {
-  with_input(voting_lists(), () => {
-    expect run_command("in out --prefix Lachixila=7") == CommandResult {
-      exit_code: 1,
-      stderr: "oneplan: Lachixila chose a prefix, but isn't in subscribers.csv\n",
-    }
-
-    expect not io.exists("out")
+  with_input(valley(), () => {
+    expect_refusal(
+      "--prefix Lachixila=7",
+      "oneplan: Lachixila chose a prefix, but isn't in subscribers.csv",
+    )
   })
 }
 
 test "a choice that's malformed or repeated exits with 2, and nothing is written" with scenarios {
-  with_input(voting_lists(), () => {
+  with_input(valley(), () => {
     for (values, message) in [
       ("Yaviche=7*", "takes a village and one to three digits, and not \"Yaviche=7*\""),
       ("Yaviche=7=8", "takes a village and one to three digits, and not \"Yaviche=7=8\""),
@@ -652,9 +553,7 @@ test "a choice that's malformed or repeated exits with 2, and nothing is written
       ("Yaviche=7 --prefix Tabaá=7", "gives 7 to both Yaviche and Tabaá"),
       ("Lachixila=7 --prefix lachixila=8", "was given twice for lachixila"),
     ] {
-      expect run_command("in out --prefix {values}")
-        == CommandResult { exit_code: 2, stderr: "oneplan: --prefix {message} (see --help)\n" }
-      expect not io.exists("out")
+      expect_refusal("--prefix {values}", "oneplan: --prefix {message} (see --help)", exit_code: 2)
     }
   })
 }
@@ -687,18 +586,9 @@ test "each new line that can't go behind its village's choice gets a warning" wi
   })
 }
 
-// The run has to exit with 1, say just that, and write nothing.
-fn expect_refusal(options: Str, message: Str) {
-  expect run_command("in out {options}".trim())
-    == CommandResult { exit_code: 1, stderr: "{message}\n" }
-  expect not io.exists("out")
-}
-
-const rivals = "Talea:2101 Yaviche:2101 Tabaá:2101"
-
 test "ditto marks don't swallow a subscriber, though the first row is short or has two lines"
     with scenarios {
-  short = files(phones(rivals) + "Tabaá,2302,\",306\nTabaá,4200,\",307,\n").lists.subscribers
+  short = files(phones(rival_phones) + "Tabaá,2302,\",306\nTabaá,4200,\",307,\n").lists.subscribers
   two_lines = """
     village,number,address,name,sim
     Talea,2102,"Calle 1
@@ -715,9 +605,9 @@ test "ditto marks don't swallow a subscriber, though the first row is short or h
 }
 
 test "a numbers.csv that has lost its last rows is refused" with scenarios {
-  with_input(files(phones(rivals)), () => {
+  with_input(files(phones(rival_phones)), () => {
     expect run_command("in before --prefix Yaviche=5 --prefix Tabaá=4").exit_code == 0
-    write_input(files(phones(rivals), earlier: "Talea,2101,2101,active"))
+    write_input(files(phones(rival_phones), earlier: "Talea,2101,2101,active"))
     expect_refusal(
       "--keep before",
       """
@@ -729,11 +619,11 @@ test "a numbers.csv that has lost its last rows is refused" with scenarios {
 }
 
 test "a row that's retired by hand isn't lost" with scenarios {
-  with_input(files(phones(rivals)), () => {
+  with_input(files(phones(rival_phones)), () => {
     expect run_command("in before --prefix Yaviche=5 --prefix Tabaá=4").exit_code == 0
     write_input(
       files(
-        phones(rivals),
+        phones(rival_phones),
         forwards: "Talea,2101,no_answer,feature:buzón_de_voz",
         earlier: "Talea,2101,2101,active\nYaviche,2101,52101,retired\nTabaá,2101,42101,active",
       )
@@ -749,7 +639,7 @@ test "a row that's retired by hand isn't lost" with scenarios {
 }
 
 test "an exchange.csv that can't be read exits with 2, and isn't taken for none" with scenarios {
-  with_input(files(phones(rivals), earlier: ""), () => {
+  with_input(files(phones(rival_phones), earlier: ""), () => {
     write_file("before/exchange.csv", [0xff])
     ran = run_command("in out --keep before")
     expect ran.exit_code == 2 and ran.stderr.starts_with("oneplan: \"before/exchange.csv\": ")
@@ -762,7 +652,7 @@ type Losses = List<u8> where it.size <= 30
 test "whichever rows numbers.csv loses, each number rings as it did or each lost one is named" (
   losses: Losses,
 ) with scenarios {
-  with_tool(() => {
+  with_example(() => {
     expect run_command("in before --prefix Yaviche=5").exit_code == 0
     var rows = csv.rows(io.read_text("before/numbers.csv"), ',')
     for loss in losses {
@@ -785,23 +675,24 @@ test "whichever rows numbers.csv loses, each number rings as it did or each lost
 }
 
 test "a number inside a feature is refused" with scenarios {
-  given = files(phones(rivals), forwards: "Yaviche,2101,no_answer,feature:voicemail:2101")
+  given = files(phones(rival_phones), forwards: "Yaviche,2101,no_answer,feature:voicemail:2101")
   reason = "can't have 0-9, * or #, since a number inside a feature isn't rewritten"
   with_input(given, () => {
     expect_refusal("", "forwards.csv:2: \"feature:voicemail:2101\" {reason}")
 
-    write_input(files(phones(rivals), services: "Talea,911,Emergencias,yes,feature:siren;2101"))
+    write_input(
+      files(phones(rival_phones), services: "Talea,911,Emergencias,yes,feature:siren;2101")
+    )
     expect_refusal("", "services.csv:2: \"feature:siren;2101\" {reason}")
   })
 }
 
-const published_phones = "Talea:2101 Talea:2103 Yaviche:2101"
-
 test "a village that joins can't choose another's held prefix" with scenarios {
+  list = "Talea:2101 Talea:2103 Yaviche:2101"
   former = "Talea,42103,,,former"
-  with_input(files(phones(published_phones) + former), () => {
+  with_input(files(phones(list) + former), () => {
     expect run_command("in before --prefix Yaviche=4").exit_code == 0
-    write_input(files(phones("{published_phones} Talea:2203 Yaviche:2203 Lachixila:2203") + former))
+    write_input(files(phones("{list} Talea:2203 Yaviche:2203 Lachixila:2203") + former))
     for vote in ["", "--prefix Yaviche=7"] {
       expect_refusal(
         "--keep before --prefix Lachixila=4 {vote}",
@@ -812,7 +703,8 @@ test "a village that joins can't choose another's held prefix" with scenarios {
 }
 
 test "a former number isn't given out once its row has left the list" with scenarios {
-  with_input(files(phones(published_phones) + "Talea,42103,,,former"), () => {
+  list = "Talea:2101 Talea:2103 Yaviche:2101"
+  with_input(files(phones(list) + "Talea,42103,,,former"), () => {
     expect run_command("in plan1 --prefix Yaviche=4") == CommandResult {
       stdout: """
         Village  Kept  Changed
@@ -823,7 +715,7 @@ test "a former number isn't given out once its row has left the list" with scena
       stderr: no_emergency,
     }
 
-    write_input(files(phones("{published_phones} Yaviche:2103")))
+    write_input(files(phones("{list} Yaviche:2103")))
     expect run_command("in plan2 --keep plan1 --prefix Yaviche=4") == CommandResult {
       stdout: """
         Village  Held  Kept  Changed  Retired
@@ -839,8 +731,6 @@ test "a former number isn't given out once its row has left the list" with scena
     expect recorded("plan2").last() == "Talea,42103,42103,retired"
   })
 }
-
-const no_emergency = "oneplan: warning: no village has an emergency code\n"
 
 test "a spreadsheet's lists are merged, and a group keeps its number before a phone"
     with scenarios {

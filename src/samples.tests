@@ -45,3 +45,23 @@ pub fn phones(list: Str) -> Text {
 pub fn choices(list: Str) -> List<Choice> {
   choosing.parse(list.words().map(word => ("{word.cut('=').0}", "{word.cut('=').1 else ""}")))
 }
+
+// Three villages that all have the same number.
+pub const rival_phones = "Talea:2101 Yaviche:2101 Tabaá:2101"
+
+pub const valley_phones = "Talea:2101 Talea:2102 Yaviche:2101 Yaviche:2102 Yaviche:2150 Tabaá:2101"
+
+// The lists of three villages, which always have a forward and a 911 each, beside the rows given.
+pub fn valley(
+  list: Str = valley_phones,
+  groups: Str = "",
+  services: Str = "",
+  reserved: Str = "",
+) -> Files {
+  emergencies = """
+    Talea,911,Emergencias,yes,2101
+    Yaviche,911,Emergencias,yes,2150
+    Tabaá,911,Emergencias,yes,2101
+    """
+  files(phones(list), groups, "{emergencies}\n{services}", "Yaviche,2150,busy,2101", reserved)
+}
