@@ -1,13 +1,18 @@
 # Village Numbers Into One Plan
 
-`oneplan` moves several community phone networks into one numbering plan. It keeps as many numbers
-as it can, gives the others a replacement that's easy to remember, and rewrites every forward, ring
-group and short code to match.
+When neighboring villages join their small phone networks under one exchange, their numbers collide.
+Three of them may each have a 2101. `oneplan` is a command that reads the villages' lists and makes
+one numbering plan for all of them. It keeps as many numbers as it can, gives the others a
+replacement that's easy to remember, and rewrites every forward, ring group and short code to match.
+
+## Making a plan
+Run these commands in this folder. They build the program, and merge the three made-up villages in
+example/ into the new folder tmp/plan.
 
     stet build -o tmp/oneplan
     tmp/oneplan example tmp/plan
 
-That merges the three made-up villages in example/, and prints:
+The program warns that only Talea has the emergency code 066, and counts each village's numbers:
 
     oneplan: warning: emergency code 066 won't connect from Yaviche, Tabaá
     Village  Kept  Changed
@@ -15,8 +20,31 @@ That merges the three made-up villages in example/, and prints:
     Yaviche     4        5
     Tabaá       4        4
 
+Talea keeps its 2101, while Yaviche's becomes 42101 and Tabaá's becomes 52101. In tmp/plan you'll
+find a file for the exchange to import, a directory for each village, a list of the shortcuts that
+will stop working, and a record of the numbers for the next run.
+
+For your own villages, copy example/ and replace its rows. This is the whole command line:
+
+    oneplan INPUT OUTPUT [--keep PLAN] [--prefix VILLAGE=DIGITS]... [--language es|en]
+
 The output folder has to be new or empty. The exit code is 1 if the input is refused, 2 if it can't
 be read or the command line is wrong, and 3 if the plan can't be written.
+
+## The words on this page
+- A **line** is anything that has a number in one village: a phone, a ring group or a code.
+- One number **begins** another if it's the other's first keys, as 21 begins 2101. A plan can't have
+  both, since the exchange connects a call as soon as it sees a number.
+- A line **keeps** its old number, or else it **moves** to a **replacement**.
+- A **prefix** is the digits that go before an old number to make its replacement. Yaviche's 2101
+  goes **behind** the prefix 4, and becomes 42101. The program picks each village's prefix, unless
+  the village has voted for one, which is its **choice**.
+- A **shared code** is a service code that does the same in several villages, such as *100 for the
+  balance, and so has one number for all of them.
+- The **earlier plan** is one that you've published, and that you name with `--keep` in a later run.
+  A line that it numbered is **held**, which means that it stays at its published number.
+- A village's **held prefix** is the commonest prefix among its held numbers. On a tie it's the
+  shorter, and then the lower.
 
 ## What it reads
 The input folder has five CSV files in UTF-8. All are needed, even one that has only its header.
@@ -54,8 +82,8 @@ The pages are in Spanish, or in English with `--language en`.
 
 ## Who keeps a number
 Emergency codes always stay. Anything else moves if it's in a reserved range, or if it begins 911 or
-112 or begins with either, as 91 and 1120 do. Handsets can always dial those two, so that's so even
-if no village lists them.
+112 or begins with either, as 91 and 1120 do. Handsets can always dial those two, so this applies
+even if no village lists them.
 
 Where villages have the same number, a service code keeps it before a group, and a group before a
 phone. After that the earlier row wins, so sort subscribers.csv by seniority or by village, as the
@@ -130,8 +158,7 @@ for former numbers.
 - **Kept and Changed** count the other lines, which are new. A new service code that shares with a
   held one takes its number. The rest keep their own as above, unless it equals, begins or begins
   with a held number. One that moves and begins with a digit goes behind its village's prefix, if
-  the result is free. Unless it chooses one, that's the commonest prefix among its held numbers: the
-  shorter on a tie, then the lower.
+  the result is free. That's the village's choice if it made one, and otherwise its held prefix.
 - **Retired** counts the rows whose lines have left the input since that plan, and each gets a
   warning. They stay in every later numbers.csv as `retired`, and neither of their numbers is ever
   given out as a replacement. A line that comes back is new. The rows for former numbers are carried
@@ -153,31 +180,43 @@ row. That's a loss like any other, and if it can't be seen, the number could go 
 If a printed plan is older than numbers.csv, run its own lists again without `--keep`, check that
 exchange.csv is the same, and keep that folder.
 
-## How sure it is
-A *line* here is one village's phone, group or code, and the *earlier plan* is the one that `--keep`
-names.
+## Limits
+- Only codes that are marked `yes` in services.csv are emergency codes, so an unmarked 066 may move.
+- A sim's length isn't checked, so one that has lost a digit is imported as it is.
+- A status column under another name, such as `estado`, is ignored. Its former subscribers are then
+  read as if they were in service.
+- A number that's retired by hand may stop working, and no page names it. Tell its callers yourself.
+- A shared code counts toward the held prefix of each of its villages, so one village may get
+  another's prefix.
+- If you give `--keep` more than once, only the last one counts.
+- If standard output can't be written, the plan is saved and the exit code is 101. If it's a pipe
+  that has closed, the plan is saved too, and the shell reports 141.
 
-**Proved,** of the text of exchange.csv, for every plan that's accepted (src/import_rules.stet):
+## What's proved and what's only tested
+The compiler proves some rules for every input, while tests try the others on some inputs. To check
+both, run `stet prove --thorough` and then `stet test --thorough --scripts`.
+
+**These are proved of the text of exchange.csv,** for every accepted plan (src/import_rules.stet):
 - A call to a new number goes the same way as one to the old number does today, and ends at the same
   phone, however many forwards and groups it passes. That's so from any village, or for an emergency
   code, from its own. It covers a shared service code, though the file has it only once.
 - The file is valid CSV, and each row is a route of one of the plan's lines, so the rules below are
   true of its numbers too.
 
-**Proved,** of the rows that go into numbers.csv (src/published.stet):
+**These are proved of the rows that go into numbers.csv** (src/published.stet):
 - Each line has an `active` row with its village, its old number and its number. No other row is
   active.
 - The old number and the number in each row of the earlier plan are still there.
 - Each former number is the old number in some row. That the row names its village is only tested.
 
-**Proved,** of a run that exits with 0, other than one that only prints help (src/main.stet):
+**These are proved of a run that exits with 0,** unless it only prints help (src/main.stet):
 - It has saved files named exchange.csv, shortcuts.txt and numbers.csv, and a directory for each
   village, and no save reported a failure. That the right text reaches each file is only tested.
 - Each `--prefix` had one to three digits and named a village that was read, and no village or
   digits came twice (src/choosing.stet, src/merging.stet).
 
-**Checked on every run,** whatever prefixes were chosen. If the check fails, the program stops and
-writes nothing. It's proved that no plan gets past it unless these hold (src/plan.stet):
+**These are checked on every run,** whatever prefixes were chosen. If the check fails, the program
+stops and writes nothing. It's proved that no plan gets past it unless they hold (src/plan.stet):
 - No number equals or begins another, except that villages may share an emergency code, or a service
   code that does the same for all of them.
 - No code that services.csv marks as an emergency code changes.
@@ -194,25 +233,38 @@ writes nothing. It's proved that no plan gets past it unless these hold (src/pla
 and end before the text is saved. They suppose an exchange that routes as "What it writes" says, and
 the import hasn't been tried on a real one. They don't say that a run finishes, or finds a plan.
 
-**Only tested:**
-- Reading the input, including that each row is read as its own row or refused, and which spellings
-  are one village.
-- Finding a plan if there is one.
-- That no more numbers change than have to. Small cases are compared with trying every choice, with
-  shared codes, emergency codes, reserved ranges, held numbers and full plans. That leaves out a
-  plan whose codes with * or # run out as well as its digits, where a cleverer search might keep one
-  more number, or find a plan for an input that's refused.
-- Writing numbers.csv and reading it back with `--keep`, which is what links one plan to the next.
-  Generated lists go through four plans in a row, some from rows typed by hand. That tests which
-  numbers a refusal names, shared codes, prefixes, and that an unchanged rerun changes no file.
-- That a numbers.csv which has lost a number of its exchange.csv is refused.
-- That choices are followed and set aside, and never make more numbers change. Generated votes go
-  through four plans in a row, each of which is compared with the plan that has no votes.
-  That also tests which choices are refused as another village's held prefix.
-- The directories and shortcuts.txt. On generated networks, each name, number and "who answers" is
-  held against the input and the import.
-- The counts and warnings that are printed.
-- That each saved file has all of its text, byte for byte, and that the folder has no other file.
-- That a crash or a full disk leaves a whole output folder or none, and that no file is overwritten.
-- That 100,000 subscribers can be merged. Timed by hand, it takes about a second, and a little more
-  with `--keep`.
+**Everything else is only tested.** The tests check these things:
+- The input is read correctly. Each row is read as its own row or refused, and the spellings of a
+  village's name are taken for one village.
+- The program finds a plan if there is one, and changes no more numbers than it has to. Small cases
+  are compared with a search of every way to keep numbers. They leave out plans whose codes with
+  `*` or `#` run out as well as their digits. There a cleverer search might keep one more number, or
+  find a plan for an input that's refused.
+- What one run writes in numbers.csv is what the next holds with `--keep`. Generated lists go through
+  four plans in a row, in which a refusal has to name the right numbers, and an unchanged rerun has
+  to change no file.
+- A numbers.csv that has lost a number of its exchange.csv is refused.
+- Choices are followed and set aside, never make more numbers change, and are refused if they're
+  another village's held prefix. Each generated plan is compared with the one that has no choices.
+- The directories and shortcuts.txt agree with the input and the import on each name and number, and
+  on who answers an old number.
+- The counts and warnings that are printed are right.
+- Each saved file has all of its text, and the folder has no other file. A crash or a full disk
+  leaves a whole output folder or none, and no file is overwritten.
+- The program can merge 100,000 subscribers. Timed by hand, that takes about a second, and a little
+  more with `--keep`.
+
+## Finding your way in the code
+NOTES.md has the rules that must always hold, and the smaller ones that this page leaves out. Start
+reading at `make_plan` in src/merging.stet, which takes these steps:
+1. reading.stet reads the lists, and earlier_plan.stet reads the plan that `--keep` names.
+2. The held numbers, the choices (choosing.stet) and the emergency codes are checked. A rule that
+   refuses the run fails with a `Refusal`, which main.stet prints.
+3. moving.stet decides which lines move, turns.stet puts them in order, and replacing.stet gives
+   them their numbers.
+4. plan.stet checks those numbers and makes the `Plan`, from which every file is written.
+
+Each module's tests are beside it. src/command/ tests the whole command, and src/model/ has the
+generator and the models for src/merging.tests. Those models, the check in `plan.approve` and the
+spec functions in rules.stet and import_rules.stet repeat some of the program's logic on purpose.
+Keep them apart from it, so that one slip can't change both.
